@@ -1,0 +1,22 @@
+test "a picture allows its # cells" {
+  grid = Grid.from_picture(:square, ".#\r\n\n# #\n")
+  expect grid.cells.keys().map(cell => (cell.column, cell.row)) == [(1, 0), (0, 2), (2, 2)]
+}
+
+test "a rectangle is a full picture" {
+  expect Grid.rectangle(:hex_rows, 3, 2) == Grid.from_picture(:hex_rows, "###\n###")
+  expect Grid.rectangle(:square, 0, 4).cells.is_empty()
+}
+
+test "a picture with another mark, or a cell that's too far out, is refused" {
+  expect Grid.from_picture(:square, "##\n#é") fails :unknown_mark(Cell { column: 1, row: 1 })
+  expect Grid.from_picture(:square, ".".repeat(max_span - 1) + "#").cells.size == 1
+  expect Grid.from_picture(:square, ".".repeat(max_span) + "#") fails :too_large
+  expect Grid.from_picture(:square, "\n".repeat(max_span) + "#") fails :too_large
+}
+
+test "the extent reaches the farthest corners" {
+  expect Grid.rectangle(:square, 3, 2).extent() == Point { x: 3000, y: 2000 }
+  expect Grid.rectangle(:hex_rows, 3, 2).extent() == Point { x: 3500, y: 2020 }
+  expect Grid.rectangle(:hex_columns, 2, 3).extent() == Point { x: 2020, y: 3500 }
+}
