@@ -1,0 +1,31 @@
+fn in_top_row(column: Int) -> Cell { Cell { column, row: 0 } }
+fn at_x(x: Int) -> Point { Point { x, y: 500 } }
+
+const free = Item { x: 0.0, y: 0.0 }
+
+test "a pin is kept, even in another item's best cell" {
+  items = [free, Item { x: 0.0, y: 0.0, pin: in_top_row(1) }, free]
+  cells = assign(items, Grid.rectangle(:square, 4, 1), [at_x(1600), at_x(1500), at_x(1400)])
+  expect cells == [in_top_row(2), in_top_row(1), in_top_row(0)]
+}
+
+test "a placement with a missing, shared or forbidden cell, or a moved pin, is rejected" {
+  items = [free, Item { x: 0.0, y: 0.0, pin: in_top_row(1) }]
+  grid = Grid.rectangle(:square, 3, 1)
+  expect check_placement(items, grid, [in_top_row(0), in_top_row(1)])
+  expect not check_placement(items, grid, [in_top_row(0)])
+  expect not check_placement(items, grid, [in_top_row(each(1, 3)), in_top_row(1)])
+  expect not check_placement(items, grid, [in_top_row(0), in_top_row(2)])
+}
+
+test "no prices excuse an item that's in the worse of two cells" (left: i32, right: i32) {
+  prices = Map.of_pairs([(in_top_row(0), Int(left)), (in_top_row(1), Int(right))])
+  grid = Grid.rectangle(:square, 2, 1)
+  expect not check_prices([free], grid, [at_x(500)], [in_top_row(1)], prices)
+}
+
+test "prices that leave out an open cell are rejected" {
+  prices = Map.of_pairs([(in_top_row(1), 0)])
+  grid = Grid.rectangle(:square, 2, 1)
+  expect not check_prices([free], grid, [at_x(500)], [in_top_row(1)], prices)
+}
