@@ -3,18 +3,51 @@
 
 pub module
 
+import ./src/assignment { assign }
 import ./src/grids
+import ./src/placements { displacement, is_placement }
+import ./src/problems { can_be_placed, check_items }
 import ./src/shapes
-
-pub type Units = shapes.Units
+import ./src/targets as aiming { find_targets }
 
 pub type BadPicture = grids.BadPicture
 pub type Cell = shapes.Cell
 pub type Coordinate = shapes.Coordinate
 pub type Grid = grids.Grid
+pub type Item = placements.Item
 pub type Point = shapes.Point
+pub type Problem = problems.Problem
 pub type Shape = shapes.Shape
 pub type Span = grids.Span
+pub type Units = shapes.Units
+pub type YAxis = aiming.YAxis
 
 // The distance between the centers of two cells that are side by side, in a Point's units.
 pub const cell_width = shapes.cell_width
+
+pub data Options { y_axis: YAxis = :down }
+
+pub data Layout {
+  // Each item's cell, in the order of the items.
+  cells: List<Cell>,
+  // Where each item would ideally be. Its displacement is measured from here.
+  targets: List<Point>,
+}
+
+// Gives each item its own cell of the grid. The same arguments always give the same layout.
+pub fn arrange(items: [Item], grid: Grid, options: Options = Options {}) -> Layout fails Problem {
+  claim succeeds == can_be_placed(items, grid)
+  claim if succeeds { is_placement(items, grid, result.cells) }
+  claim if succeeds {
+    every other: List<Cell> {
+      if is_placement(items, grid, other) {
+        displacement(grid.shape, result.targets, result.cells)
+          <= displacement(grid.shape, result.targets, other)
+      }
+    }
+  }
+
+  check_items(items, grid)
+  targets = find_targets(items, grid, options.y_axis)
+  Layout { cells: assign(items, grid, targets), targets }
+}

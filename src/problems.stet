@@ -1,0 +1,55 @@
+// The requests that can't be met, and why.
+import ./grids { Grid }
+import ./placements { Item }
+import ./shapes { Cell }
+
+// Items are named by their indexes.
+pub type Problem =
+  | too_few_cells(items: Int, cells: Int)
+  | not_finite(item: Int)
+  | pin_not_allowed(item: Int)
+  | shared_pin(first: Int, second: Int)
+
+pub Problem is Shown {
+  fn text(self) -> Text {
+    match self {
+      :too_few_cells(items, cells) =>
+        "{items} items don't fit in {cells.with_noun("cell", "cells")}"
+      :not_finite(item) => "item {item}'s position isn't finite"
+      :pin_not_allowed(item) => "item {item} is pinned to a cell that the grid doesn't allow"
+      :shared_pin(first, second) => "items {first} and {second} are pinned to the same cell"
+    }
+  }
+}
+
+// There's room for every item, positions are finite, and pins are on different allowed cells.
+pub spec fn can_be_placed(items: [Item], grid: Grid) -> Bool {
+  items.size <= grid.cells.size
+    and (every item in items { item.x.is_finite() and item.y.is_finite() })
+    and (every item in items {
+      if item.pin is some(pin) { grid.cells.has(pin) }
+    })
+    and every i, item in items {
+      every j in 0..i { item.pin is none or item.pin != items[j].pin }
+    }
+}
+
+pub fn check_items(items: [Item], grid: Grid) fails Problem {
+  claim succeeds == can_be_placed(items, grid)
+
+  if items.size > grid.cells.size { fail :too_few_cells(items.size, grid.cells.size) }
+  var pinned = Map<Cell, Int>()
+  for i, item in items {
+    invariant can_be_placed(items[..i], grid)
+    invariant every cell, first in pinned { 0 <= first < i and items[first].pin == cell }
+    invariant every done in 0..i {
+      if items[done].pin is some(pin) { pinned.has(pin) }
+    }
+
+    if not (item.x.is_finite() and item.y.is_finite()) { fail :not_finite(i) }
+    pin = item.pin else continue
+    if not grid.cells.has(pin) { fail :pin_not_allowed(i) }
+    if pinned.get(pin) is some(first) { fail :shared_pin(first, i) }
+    pinned[pin] = i
+  }
+}

@@ -1,0 +1,35 @@
+fn cell_at(column: Int, row: Int) -> Cell { Cell { column, row } }
+fn item_at(x: F64, y: F64) -> Item { Item { x, y } }
+fn pinned_to(column: Int, row: Int) -> Item { Item { x: 0.0, y: 0.0, pin: cell_at(column, row) } }
+
+test "four corners of a scatter get the four corners of a grid" {
+  items = [item_at(9.0, 8.0), item_at(0.0, 1.0), item_at(1.0, 9.0), item_at(8.0, 0.0)]
+  layout = arrange(items, Grid.rectangle(each(Shape.all), 2, 2))
+  expect layout.cells == [cell_at(1, 1), cell_at(0, 0), cell_at(0, 1), cell_at(1, 0)]
+}
+
+test "north is at the top when y grows up" {
+  items = [item_at(0.0, 40.0), item_at(0.0, 60.0)]
+  layout = arrange(items, Grid.rectangle(:square, 1, 2), options: Options { y_axis: :up })
+  expect layout.cells == [cell_at(0, 1), cell_at(0, 0)]
+}
+
+test "no items need no cells" {
+  expect arrange([], Grid.rectangle(:square, each(0, 2), 2)).cells.is_empty()
+}
+
+test "items that can't be placed are refused, with the reason" {
+  grid = Grid.from_picture(:square, "#.#")
+  item = item_at(0.0, 0.0)
+  bad = each(F64.nan(), F64.infinity(), -F64.infinity())
+  expect arrange([item, item, item], grid) fails :too_few_cells(3, 2)
+  expect arrange([item, item_at(bad, 0.0)], grid) fails :not_finite(1)
+  expect arrange([item_at(0.0, bad)], grid) fails :not_finite(0)
+  expect arrange([item, pinned_to(1, 0)], grid) fails :pin_not_allowed(1)
+  expect arrange([pinned_to(2, 0), pinned_to(2, 0)], grid) fails :shared_pin(0, 1)
+}
+
+test "a problem says which items it's about" {
+  expect "{Problem.too_few_cells(3, 1)}" == "3 items don't fit in 1 cell"
+  expect "{Problem.shared_pin(0, 4)}" == "items 0 and 4 are pinned to the same cell"
+}
