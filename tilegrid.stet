@@ -13,6 +13,7 @@ import ./src/targets as aiming { find_targets }
 pub type BadPicture = grids.BadPicture
 pub type Cell = shapes.Cell
 pub type Coordinate = shapes.Coordinate
+pub type Evenness = aiming.Evenness
 pub type Grid = grids.Grid
 pub type Item = placements.Item
 pub type Point = shapes.Point
@@ -25,7 +26,7 @@ pub type YAxis = aiming.YAxis
 // The distance between the centers of two cells that are side by side, in a Point's units.
 pub const cell_width = shapes.cell_width
 
-pub data Options { y_axis: YAxis = :down }
+pub data Options { y_axis: YAxis = :down, evenness: Evenness = 1.0 }
 
 pub data Layout {
   // Each item's cell, in the order of the items.
@@ -48,6 +49,6 @@ pub fn arrange(items: [Item], grid: Grid, options: Options = Options {}) -> Layo
   }
 
   check_items(items, grid)
-  targets = find_targets(items, grid, options.y_axis)
+  targets = find_targets(items, grid, options.y_axis, options.evenness)
   Layout { cells: assign(items, grid, targets), targets }
 }

@@ -1,5 +1,6 @@
 // Works out each item's target, which is the point of the grid where it would ideally be.
-import vectors { Vec2, vec2 }
+import vectors { vec2 }
+import ./evening { Place, even_out }
 import ./grids { Grid }
 import ./placements { Item }
 import ./shapes { Point }
@@ -7,14 +8,15 @@ import ./shapes { Point }
 // Which way is up in the caller's positions: y grows down on a screen, and up on a map or a plot.
 pub type YAxis = down | up
 
-type Place = Vec2<F64>
+// At 0 the scatter is only stretched over the grid, and at 1 it's spread evenly over its cells.
+pub type Evenness = F64 where 0.0 <= it <= 1.0
 
 // The smallest upright rectangle that holds some places.
 type Bounds { low: Place, high: Place }
 
 // The positions have to be finite. Pins play no part, so pinning one item never shifts the target
 // of another.
-pub fn find_targets(items: [Item], grid: Grid, y_axis: YAxis) -> List<Point> {
+pub fn find_targets(items: [Item], grid: Grid, y_axis: YAxis, evenness: Evenness) -> List<Point> {
   require items.size <= grid.cells.size
   claim result.size == items.size
 
@@ -23,7 +25,11 @@ pub fn find_targets(items: [Item], grid: Grid, y_axis: YAxis) -> List<Point> {
   centers = grid.cells.keys().map(cell => place_of(grid.shape.center(cell)))
   scatter = Bounds.of(positions)
   room = Bounds.of(centers)
-  positions.map(position => room.nearest_point(room.place_at(scatter.fractions(position))))
+  evened = even_out(positions, centers)
+  List.filled_by(items.size, i => {
+    stretched = room.place_at(scatter.fractions(positions[i]))
+    room.nearest_point(stretched.scale(1.0 - evenness) + evened[i].scale(evenness))
+  })
 }
 
 fn place_of(point: Point) -> Place { vec2(F64(point.x), F64(point.y)) }

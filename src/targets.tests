@@ -1,7 +1,7 @@
 fn items_at(positions: [(F64, F64)]) -> List<Item> { positions.map(((x, y)) => Item { x, y }) }
 
 fn stretched(positions: [(F64, F64)], y_axis: YAxis = :down) -> List<(Int, Int)> {
-  targets = find_targets(items_at(positions), Grid.rectangle(:square, 5, 3), y_axis)
+  targets = find_targets(items_at(positions), Grid.rectangle(:square, 5, 3), y_axis, 0.0)
   targets.map(target => (Int(target.x), Int(target.y)))
 }
 
@@ -20,4 +20,16 @@ test "the largest and the smallest floats stretch as well as any" {
   far = each(F64.max_value(), F64.from_bits(1))
   expect stretched([(-far, far), (0.0, 0.0), (far, -far)])
     == [(500, 2500), (2500, 1500), (4500, 500)]
+}
+
+test "evenness moves a target from its stretched place toward its even one" {
+  items = items_at([(0.0, 0.0), (1.0, 0.0), (10.0, 0.0)])
+  (evenness, x) = each((0.0, 700), (0.5, 1100), (1.0, 1500))
+  expect find_targets(items, Grid.rectangle(:square, 3, 1), :down, evenness)[1].x == x
+}
+
+test "a far outlier doesn't squash the other items together" {
+  items = items_at([(2.0, 0.0), (-1e300, 0.0), (1.0, 0.0), (3.0, 0.0)])
+  targets = find_targets(items, Grid.rectangle(:square, 4, 1), :down, 1.0)
+  expect targets.map(target => Int(target.x)) == [2500, 500, 1500, 3500]
 }

@@ -1,0 +1,84 @@
+// Spreads places as evenly as the cells are spread.
+//
+// Seen from any one direction, an even scatter has its nth place where the cells have their nth
+// share. So each round looks from several directions, and moves every place toward where its rank
+// says that it belongs. That's known as sliced optimal transport. It follows a grid of any outline,
+// and unlike cutting the scatter into strips, it leaves no seams between neighbors.
+import math { pi }
+import vectors { Vec2, vec2 }
+
+pub type Place = Vec2<F64>
+
+// Each round uses one fan of evenly spaced directions. The fans take turns, since a single one lets
+// places settle along a line that looks even from all of its directions.
+const fan_count = 4
+const fan_size = 8
+const direction_count = fan_count * fan_size
+
+// More rounds, or longer moves, gain little evenness and start to shuffle neighbors.
+const round_count = 32
+
+// The places can be on any scale, and the result is on the scale of the centers.
+pub fn even_out(places: [Place], centers: [Place]) -> List<Place> {
+  require 0 < places.size <= centers.size
+  claim result.size == places.size
+
+  // The first step only compares coordinates, so a far outlier can't squash the rest together.
+  xs = by_rank(places.map(place => place.x), shares(centers, vec2(1.0, 0.0), places.size))
+  ys = by_rank(places.map(place => place.y), shares(centers, vec2(0.0, 1.0), places.size))
+  var evened = List.filled_by(places.size, i => vec2(xs[i], ys[i]))
+
+  directions = List.filled_by(direction_count, direction_at)
+  goals = directions.map(direction => shares(centers, direction, places.size))
+  for round in 0..round_count {
+    var moves = List.filled(evened.size, vec2(0.0, 0.0))
+    for at in round % fan_count..direction_count by fan_count {
+      direction = directions[at]
+      depths = evened.map(place => place.dot(direction))
+      for rank, i in ranking(depths) { moves[i] += direction.scale(goals[at][rank] - depths[i]) }
+    }
+
+    // On average, a direction sees half of the move that's needed.
+    for i, edit place in evened { place += moves[i].scale(2.0 / F64(fan_size)) }
+  }
+
+  evened
+}
+
+// None of the directions is along an axis, where a scatter in rows or columns would be all ties.
+fn direction_at(index: Int) -> Place {
+  angle = (F64(index) + 0.5) * pi / F64(direction_count)
+  vec2(angle.cos(), angle.sin())
+}
+
+// Splits the centers into equal shares along a direction, and returns the middle of each.
+fn shares(centers: [Place], direction: Place, count: Size) -> List<F64> {
+  var depths = centers.map(center => center.dot(direction))
+  depths.sort_by(depth => depth)
+  List.filled_by(count, share => {
+    // If the middle falls between two centers, these are the two. Otherwise they're the same one.
+    middle = (2 * share + 1) * depths.size
+    (depths[(middle - 1) / (2 * count)] + depths[middle / (2 * count)]) / 2.0
+  })
+}
+
+// Returns the indexes of the values, from the least value to the greatest.
+fn ranking(values: [F64]) -> List<Int> {
+  List.filled_by(values.size, i => i).sorted_by(i => values[i])
+}
+
+// Replaces the nth least value with the nth goal. Equal values get the mean of their goals.
+fn by_rank(values: [F64], goals: [F64]) -> List<F64> {
+  var replaced = List.filled(values.size, 0.0), rank = 0
+  order = ranking(values)
+  while rank < order.size {
+    decreases order.size - rank
+
+    ties = 1 + order[rank + 1..].partition_point(i => values[i] == values[order[rank]])
+    mean = goals[rank..rank + ties].sum() / F64(ties)
+    for i in order[rank..rank + ties] { replaced[i] = mean }
+    rank += ties
+  }
+
+  replaced
+}

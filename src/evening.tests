@@ -1,0 +1,46 @@
+import random
+
+fn lattice(side: Size) -> List<Place> {
+  List.filled_by(side * side, i => vec2(F64(i % side), F64(i / side)))
+}
+
+// The most places that are nearest to any one center.
+fn worst_crowd(places: [Place], centers: [Place]) -> Int {
+  var crowds = Map<Int, Int>()
+  for place in places {
+    nearest =
+      centers.find_min_by(center => (center - place).length_squared()) else panic("no cells")
+    crowds.increment(nearest)
+  }
+
+  crowds.values().max() else 0
+}
+
+test "rows and columns with uneven gaps become the lattice" {
+  centers = lattice(5)
+  evened = even_out(centers.map(center => vec2(center.x.exp(), center.y.powi(9))), centers)
+  for i, place in evened { expect (place - centers[i]).length_squared() < 1e-12 }
+}
+
+// Evening out each axis by itself would leave two quarters of the grid empty.
+test "two tight clusters on a diagonal fill the grid" (seed: u32) {
+  var rng = random.new(seed)
+  places =
+    List.filled_by(100, i => vec2(rng.normal() + F64(i % 2 * 50), rng.normal() + F64(i % 2 * 50)))
+  expect worst_crowd(even_out(places, lattice(10)), lattice(10)) <= 3
+}
+
+test "places that coincide are spread too" {
+  expect worst_crowd(even_out(List.filled(100, vec2(3.0, 3.0)), lattice(10)), lattice(10)) <= 3
+}
+
+// The last place is the corner that faces the gap. Both arms of the grid pull on it equally, so it
+// stays between them, and the assignment picks one.
+test "places keep out of a quarter that the grid lacks" {
+  centers = lattice(10).filter(center => center.x < 5.0 or center.y < 5.0)
+  expect even_out(lattice(8), centers)[..63].all(place => place.x < 5.5 or place.y < 5.5)
+}
+
+test "equal values stay equal, and zero has no sign" {
+  expect by_rank([5.0, 0.0, -0.0, -1.0], [10.0, 20.0, 30.0, 40.0]) == [40.0, 25.0, 25.0, 10.0]
+}
