@@ -33,3 +33,18 @@ test "a problem says which items it's about" {
   expect "{Problem.too_few_cells(3, 1)}" == "3 items don't fit in 1 cell"
   expect "{Problem.shared_pin(0, 4)}" == "items 0 and 4 are pinned to the same cell"
 }
+
+test "the report lists each pair that doesn't touch once, lower index first" {
+  items = [pinned_to(0, 0), pinned_to(1, 0), pinned_to(0, 1), pinned_to(1, 1)]
+  neighbors = [(3, 0), (0, 1), (1, 2), (0, 3), (2, 1), (3, 0)]
+  expect arrange(items, Grid.rectangle(:square, 2, 2), neighbors).lost_neighbors == [(0, 3), (1, 2)]
+  expect arrange(items, Grid.rectangle(:hex_rows, 2, 2), neighbors).lost_neighbors == [(0, 3)]
+}
+
+test "a pair has to name two items" {
+  items = [item_at(0.0, 0.0), item_at(1.0, 0.0)]
+  grid = Grid.rectangle(:square, 2, 1)
+  expect arrange(items, grid, [(0, 2)]) fails :no_such_neighbor(2)
+  expect arrange(items, grid, [(-1, 0)]) fails :no_such_neighbor(-1)
+  expect arrange(items, grid, [(0, 1), (1, 1)]) fails :own_neighbor(1)
+}

@@ -1,5 +1,6 @@
 // The requests that can't be met, and why.
 import ./grids { Grid }
+import ./neighbors { Pair, are_pairs_of }
 import ./placements { Item }
 import ./shapes { Cell }
 
@@ -9,6 +10,8 @@ pub type Problem =
   | not_finite(item: Int)
   | pin_not_allowed(item: Int)
   | shared_pin(first: Int, second: Int)
+  | no_such_neighbor(item: Int)
+  | own_neighbor(item: Int)
 
 pub Problem is Shown {
   fn text(self) -> Text {
@@ -18,6 +21,8 @@ pub Problem is Shown {
       :not_finite(item) => "item {item}'s position isn't finite"
       :pin_not_allowed(item) => "item {item} is pinned to a cell that the grid doesn't allow"
       :shared_pin(first, second) => "items {first} and {second} are pinned to the same cell"
+      :no_such_neighbor(item) => "a neighbor pair names item {item}, which doesn't exist"
+      :own_neighbor(item) => "item {item} is given as its own neighbor"
     }
   }
 }
@@ -51,5 +56,17 @@ pub fn check_items(items: [Item], grid: Grid) fails Problem {
     if not grid.cells.has(pin) { fail :pin_not_allowed(i) }
     if pinned.get(pin) is some(first) { fail :shared_pin(first, i) }
     pinned[pin] = i
+  }
+}
+
+pub fn check_neighbors(item_count: Size, neighbors: [Pair]) fails Problem {
+  claim succeeds == are_pairs_of(item_count, neighbors)
+
+  for (a, b) in neighbors {
+    if not 0 <= a < item_count { fail :no_such_neighbor(a) }
+    if not 0 <= b < item_count { fail :no_such_neighbor(b) }
+
+    // A cell doesn't touch itself, so every layout would report this pair as lost.
+    if a == b { fail :own_neighbor(a) }
   }
 }

@@ -1,0 +1,32 @@
+// Pairs of items that should touch, and which of them a placement keeps apart.
+import ./shapes { Cell, Shape }
+
+// The indexes of two items.
+pub type Pair = (Int, Int)
+
+// Every pair names two different items.
+pub spec fn are_pairs_of(item_count: Int, pairs: [Pair]) -> Bool {
+  every pair in pairs {
+    0 <= pair.0 < item_count and 0 <= pair.1 < item_count and pair.0 != pair.1
+  }
+}
+
+// Returns each pair once, with its lower index first, in the order of their first mentions. Lists
+// of neighbors often give a pair from both sides, and that shouldn't double its cost.
+pub fn distinct_pairs(neighbors: [Pair]) -> List<Pair> {
+  claim result.all_distinct(pair => pair)
+  claim every pair: Pair {
+    result.has(pair)
+      == (pair.0 <= pair.1 and (neighbors.has(pair) or neighbors.has((pair.1, pair.0))))
+  }
+
+  Set.of(neighbors.map(pair => (min(pair.0, pair.1), max(pair.0, pair.1)))).keys()
+}
+
+pub fn is_lost(shape: Shape, cells: [Cell], pair: Pair) -> Bool {
+  not shape.touches(cells[pair.0], cells[pair.1])
+}
+
+pub fn lost_pairs(shape: Shape, cells: [Cell], pairs: [Pair]) -> List<Pair> {
+  pairs.filter(pair => is_lost(shape, cells, pair))
+}
