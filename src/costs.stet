@@ -1,0 +1,127 @@
+// The stated cost of a placement: its displacement, plus a price for each lost pair of neighbors.
+import ./neighbors { Pair, are_pairs_of, is_lost }
+import ./placements { displacement }
+import ./shapes { Cell, Point, Shape, squared_distance }
+
+// In the units of displacement, where moving an item one cell from its target costs 1,000,000.
+pub type PairCost = Int where it >= 0
+
+pub type Costs {
+  pub readonly shape: Shape,
+  pub readonly targets: List<Point>,
+  pub readonly pairs: List<Pair>,
+  pub readonly lost_pair_cost: PairCost,
+  // The pairs that each item is in, so that a move is priced without looking at all the others.
+  pairs_of: List<List<Pair>>,
+}
+  claim are_pairs_of(@targets.size, @pairs)
+  claim @pairs_of.size == @targets.size
+  claim every item, own in @pairs_of { own == @pairs.filter(pair => involves(pair, item)) }
+
+spec fn involves(pair: Pair, item: Int) -> Bool { pair.0 == item or pair.1 == item }
+
+pub fn Costs.new(shape: Shape, targets: [Point], pairs: [Pair], lost_pair_cost: PairCost) -> Costs {
+  proved require are_pairs_of(targets.size, pairs)
+  claim result.shape == shape, result.targets == targets, result.pairs == pairs
+  claim result.lost_pair_cost == lost_pair_cost
+
+  var pairs_of = List.filled(targets.size, List<Pair>())
+  for at, pair in pairs {
+    invariant pairs_of.size == targets.size
+    invariant every item, own in pairs_of {
+      own == pairs[..at].filter(done => involves(done, item))
+    }
+
+    pairs_of[pair.0].push(pair)
+    pairs_of[pair.1].push(pair)
+  }
+
+  Costs { shape, targets, pairs, lost_pair_cost, pairs_of }
+}
+
+pub spec fn lost_count(shape: Shape, cells: [Cell], pairs: [Pair]) -> Int {
+  pairs.count(pair => are_apart(shape, cells, pair))
+}
+
+spec fn are_apart(shape: Shape, cells: [Cell], pair: Pair) -> Bool {
+  0 <= pair.0 < cells.size
+    and 0 <= pair.1 < cells.size
+    and not shape.touches(cells[pair.0], cells[pair.1])
+}
+
+pub spec fn Costs.stated(self, cells: [Cell]) -> Int {
+  displacement(@shape, @targets, cells) + @lost_pair_cost * lost_count(@shape, cells, @pairs)
+}
+
+pub fn Costs.total(self, cells: [Cell]) -> i128 {
+  require cells.size == @targets.size
+  claim result == @stated(cells)
+
+  var moved: i128 = 0
+  for item, cell in cells {
+    invariant moved
+      == range_list(0, item).sum(i => squared_distance(@targets[i], @shape.center(cells[i])))
+
+    moved += squared_distance(@targets[item], @shape.center(cell))
+  }
+
+  moved + i128(@lost_pair_cost) * @pairs.count(pair => is_lost(@shape, cells, pair))
+}
+
+// Puts one item in a cell, whether or not that's vacant, and returns how much the cost rose.
+pub fn Costs.move(self, edit cells: List<Cell>, item: Size, to: Cell) -> i128 {
+  require cells.size == @targets.size, item < cells.size
+  claim cells == (old cells).with_item_at(item, to)
+  claim result == @stated(cells) - @stated(old cells)
+
+  before = @share(cells, item)
+  cells[item] = to
+  proof only_its_share_changes(self, old cells, item, to)
+  @share(cells, item) - before
+}
+
+// The part of the cost that depends on where one item is.
+fn Costs.share(self, cells: [Cell], item: Size) -> i128 {
+  require cells.size == @targets.size, item < cells.size
+  claim result == @stated_share(cells, item)
+
+  lost = @pairs_of[item].count(pair => is_lost(@shape, cells, pair))
+  i128(@lost_pair_cost) * lost + squared_distance(@targets[item], @shape.center(cells[item]))
+}
+
+spec fn Costs.stated_share(self, cells: [Cell], item: Int) -> Int {
+  @lost_pair_cost * lost_count(@shape, cells, @pairs_of[item])
+    + squared_distance(@targets[item], @shape.center(cells[item]))
+}
+
+proof fn only_its_share_changes(costs: Costs, cells: [Cell], item: Int, to: Cell) {
+  require cells.size == costs.targets.size, 0 <= item < cells.size
+
+  spec moved = cells.with_item_at(item, to)
+  claim costs.stated(moved) - costs.stated(cells)
+    == costs.stated_share(moved, item) - costs.stated_share(cells, item)
+
+  only_its_pairs_change(costs.shape, cells, costs.pairs, item, to)
+  sum_differs_at(
+    range_list(0, cells.size),
+    item,
+    i => squared_distance(costs.targets[i], costs.shape.center(cells[i])),
+    i => squared_distance(costs.targets[i], costs.shape.center(moved[i])),
+  )
+}
+
+proof fn only_its_pairs_change(shape: Shape, cells: [Cell], pairs: [Pair], item: Int, to: Cell) {
+  require 0 <= item < cells.size
+
+  spec moved = cells.with_item_at(item, to)
+  spec own = pairs.filter(pair => involves(pair, item))
+
+  decreases pairs.size
+
+  claim lost_count(shape, moved, pairs) - lost_count(shape, cells, pairs)
+    == lost_count(shape, moved, own) - lost_count(shape, cells, own)
+
+  if pairs.size > 0 {
+    only_its_pairs_change(shape, cells, pairs[..pairs.size - 1], item, to)
+  }
+}

@@ -1,0 +1,23 @@
+fn in_top_row(columns: [Int]) -> List<Cell> { columns.map(column => Cell { column, row: 0 }) }
+
+// Three items in a row, each of which is a neighbor of the first.
+fn row_costs(lost_pair_cost: PairCost) -> Costs {
+  targets = in_top_row([0, 1, 2]).map(cell => Shape.square.center(cell))
+  Costs.new(:square, targets, [(0, 1), (0, 2)], lost_pair_cost)
+}
+
+test "the cost is the squared distances, plus a price for each lost pair" {
+  expect row_costs(7).total(in_top_row([0, 1, 2])) == 7
+  expect row_costs(7).total(in_top_row([1, 0, 2])) == 2_000_000
+  expect row_costs(7).total(in_top_row([0, 4, 2])) == 9_000_014
+}
+
+test "a move returns how much the cost rose" {
+  var cells = in_top_row([0, 1, 2])
+  expect row_costs(7).move(edit cells, 1, Cell { column: 4, row: 0 }) == 9_000_007
+  expect cells == in_top_row([0, 4, 2])
+}
+
+test "the largest price doesn't overflow" {
+  expect row_costs(Int.max_value()).total(in_top_row([0, 4, 2])) == 18_446_744_073_718_551_614
+}
