@@ -4,11 +4,13 @@
 pub module
 
 import ./src/assignment { assign }
+import ./src/costs as pricing { Costs, savings_come_from_pairs }
 import ./src/grids
-import ./src/neighbors as pairing { are_pairs_of, distinct_pairs, lost_pairs }
+import ./src/neighbors as pairing { are_pairs_of, distinct_pairs, lost_count, lost_pairs }
 import ./src/placements { displacement, is_placement }
 import ./src/problems { can_be_placed, check_items, check_neighbors }
 import ./src/shapes
+import ./src/swaps { rejoin_neighbors }
 import ./src/targets as aiming { find_targets }
 
 pub type BadPicture = grids.BadPicture
@@ -18,6 +20,7 @@ pub type Evenness = aiming.Evenness
 pub type Grid = grids.Grid
 pub type Item = placements.Item
 pub type Pair = pairing.Pair
+pub type PairCost = pricing.PairCost
 pub type Point = shapes.Point
 pub type Problem = problems.Problem
 pub type Shape = shapes.Shape
@@ -28,7 +31,14 @@ pub type YAxis = aiming.YAxis
 // The distance between the centers of two cells that are side by side, in a Point's units.
 pub const cell_width = shapes.cell_width
 
-pub data Options { y_axis: YAxis = :down, evenness: Evenness = 1.0 }
+pub data Options {
+  // Use :up for latitudes or a plot, so that the greatest y is in the top row.
+  y_axis: YAxis = :down,
+  // At 0 the scatter is only stretched over the grid, and at 1 it's spread evenly over its cells.
+  evenness: Evenness = 1.0,
+  // What a lost pair adds to the cost. The default is as much as moving an item by two cells.
+  lost_pair_cost: PairCost = 4 * cell_width * cell_width,
+}
 
 pub data Layout {
   // Each item's cell, in the order of the items.
@@ -37,6 +47,11 @@ pub data Layout {
   targets: List<Point>,
   // The neighbor pairs whose cells don't touch. Each is listed once, with its lower index first.
   lost_neighbors: List<Pair>,
+  // The squared distances from the targets to the cells' centers, plus the cost of each lost pair.
+  cost: i128,
+  // The placement with the least displacement, which the swaps started from, and its cost.
+  cells_before_swaps: List<Cell>,
+  cost_before_swaps: i128,
 }
 
 // Gives each item its own cell of the grid. The same arguments always give the same layout.
@@ -48,13 +63,43 @@ pub fn arrange(
 ) -> Layout fails Problem {
   claim succeeds == (can_be_placed(items, grid) and are_pairs_of(items.size, neighbors))
   claim if succeeds { is_placement(items, grid, result.cells) }
+
+  // No placement has less displacement than the one that the swaps start from.
+  claim if succeeds { is_placement(items, grid, result.cells_before_swaps) }
   claim if succeeds {
     every other: List<Cell> {
       if is_placement(items, grid, other) {
-        displacement(grid.shape, result.targets, result.cells)
+        displacement(grid.shape, result.targets, result.cells_before_swaps)
           <= displacement(grid.shape, result.targets, other)
       }
     }
+  }
+
+  // The cost is the stated one, and if anything was swapped, it fell.
+  claim if succeeds {
+    result.cost
+      == displacement(grid.shape, result.targets, result.cells)
+        + options.lost_pair_cost * result.lost_neighbors.size
+  }
+
+  claim if succeeds {
+    result.cost_before_swaps
+      == displacement(grid.shape, result.targets, result.cells_before_swaps)
+        + options.lost_pair_cost * lost_count(
+          grid.shape,
+          result.cells_before_swaps,
+          distinct_pairs(neighbors),
+        )
+  }
+
+  claim if succeeds {
+    result.cells == result.cells_before_swaps or result.cost < result.cost_before_swaps
+  }
+
+  // Swapping never leaves more neighbors apart than it found.
+  claim if succeeds {
+    result.lost_neighbors.size
+      <= lost_count(grid.shape, result.cells_before_swaps, distinct_pairs(neighbors))
   }
 
   // The report has exactly the pairs that don't touch.
@@ -72,7 +117,16 @@ pub fn arrange(
   check_neighbors(items.size, neighbors)
   pairs = distinct_pairs(neighbors)
   targets = find_targets(items, grid, options.y_axis, options.evenness)
-  cells = assign(items, grid, targets)
-  lost_neighbors = lost_pairs(grid.shape, cells, pairs)
-  Layout { cells, targets, lost_neighbors }
+  cells_before_swaps = assign(items, grid, targets)
+  costs = Costs.new(grid.shape, targets, pairs, options.lost_pair_cost)
+  cells = rejoin_neighbors(items, grid, costs, cells_before_swaps)
+  proof savings_come_from_pairs(costs, cells_before_swaps, cells)
+  Layout {
+    lost_neighbors: lost_pairs(grid.shape, cells, pairs),
+    cost: costs.total(cells),
+    cost_before_swaps: costs.total(cells_before_swaps),
+    cells,
+    cells_before_swaps,
+    targets,
+  }
 }

@@ -48,3 +48,14 @@ test "a pair has to name two items" {
   expect arrange(items, grid, [(-1, 0)]) fails :no_such_neighbor(-1)
   expect arrange(items, grid, [(0, 1), (1, 1)]) fails :own_neighbor(1)
 }
+
+test "a swap rejoins neighbors, unless lost pairs cost nothing" {
+  items = [item_at(0.0, 0.0), item_at(1.0, 0.0), item_at(2.0, 0.0)]
+  grid = Grid.rectangle(:square, 3, 1)
+  layout = arrange(items, grid, [(0, 2)])
+  expect layout.cells_before_swaps == [cell_at(0, 0), cell_at(1, 0), cell_at(2, 0)]
+  expect layout.cells == [cell_at(1, 0), cell_at(0, 0), cell_at(2, 0)]
+  expect layout.cost_before_swaps == 4_000_000 and layout.cost == 2_000_000
+  expect layout.lost_neighbors.is_empty()
+  expect arrange(items, grid, [(0, 2)], Options { lost_pair_cost: 0 }).lost_neighbors == [(0, 2)]
+}

@@ -1,5 +1,5 @@
 // The stated cost of a placement: its displacement, plus a price for each lost pair of neighbors.
-import ./neighbors { Pair, are_pairs_of, is_lost }
+import ./neighbors { Pair, are_pairs_of, is_lost, lost_count }
 import ./placements { displacement }
 import ./shapes { Cell, Point, Shape, squared_distance }
 
@@ -37,16 +37,6 @@ pub fn Costs.new(shape: Shape, targets: [Point], pairs: [Pair], lost_pair_cost: 
   }
 
   Costs { shape, targets, pairs, lost_pair_cost, pairs_of }
-}
-
-pub spec fn lost_count(shape: Shape, cells: [Cell], pairs: [Pair]) -> Int {
-  pairs.count(pair => are_apart(shape, cells, pair))
-}
-
-spec fn are_apart(shape: Shape, cells: [Cell], pair: Pair) -> Bool {
-  0 <= pair.0 < cells.size
-    and 0 <= pair.1 < cells.size
-    and not shape.touches(cells[pair.0], cells[pair.1])
 }
 
 pub spec fn Costs.stated(self, cells: [Cell]) -> Int {
@@ -124,4 +114,12 @@ proof fn only_its_pairs_change(shape: Shape, cells: [Cell], pairs: [Pair], item:
   if pairs.size > 0 {
     only_its_pairs_change(shape, cells, pairs[..pairs.size - 1], item, to)
   }
+}
+
+// If the cost falls and the displacement doesn't, no more pairs can be lost than before.
+pub proof fn savings_come_from_pairs(costs: Costs, before: [Cell], after: [Cell]) {
+  require displacement(costs.shape, costs.targets, before)
+    <= displacement(costs.shape, costs.targets, after)
+  require after == before or costs.stated(after) < costs.stated(before)
+  claim lost_count(costs.shape, after, costs.pairs) <= lost_count(costs.shape, before, costs.pairs)
 }

@@ -28,5 +28,19 @@ pub fn is_lost(shape: Shape, cells: [Cell], pair: Pair) -> Bool {
 }
 
 pub fn lost_pairs(shape: Shape, cells: [Cell], pairs: [Pair]) -> List<Pair> {
+  proved require are_pairs_of(cells.size, pairs)
+  claim result == pairs.filter(pair => are_apart(shape, cells, pair))
+  claim result.size == lost_count(shape, cells, pairs)
+
   pairs.filter(pair => is_lost(shape, cells, pair))
+}
+
+pub spec fn lost_count(shape: Shape, cells: [Cell], pairs: [Pair]) -> Int {
+  pairs.count(pair => are_apart(shape, cells, pair))
+}
+
+spec fn are_apart(shape: Shape, cells: [Cell], pair: Pair) -> Bool {
+  0 <= pair.0 < cells.size
+    and 0 <= pair.1 < cells.size
+    and not shape.touches(cells[pair.0], cells[pair.1])
 }

@@ -1,0 +1,41 @@
+import ./costs { PairCost }
+import ./shapes { Shape }
+
+fn in_top_row(columns: [Int]) -> List<Cell> { columns.map(column => Cell { column, row: 0 }) }
+
+// The items start on their targets, and the first and the last are neighbors. Returns their
+// columns.
+fn rejoined(
+  picture: Str,
+  columns: [Int],
+  lost_pair_cost: PairCost,
+  pinned: [Int] = [],
+) -> List<Int> {
+  start = in_top_row(columns)
+  items = List.filled_by(start.size, i => Item {
+    x: 0.0,
+    y: 0.0,
+    pin: if pinned.has(i) { start[i] } else { none },
+  })
+
+  targets = start.map(cell => Shape.square.center(cell))
+  costs = Costs.new(:square, targets, [(0, start.size - 1)], lost_pair_cost)
+  rejoin_neighbors(items, Grid.from_picture(:square, picture), costs, start)
+    .map(cell => Int(cell.column))
+}
+
+test "a swap is made if it lowers the cost, and not if it only matches it" {
+  expect rejoined("###", [0, 1, 2], 2_000_001) == [1, 0, 2]
+  expect rejoined("###", [0, 1, 2], 2_000_000) == [0, 1, 2]
+}
+
+test "an item can move to a vacant cell, but not into a gap" {
+  expect rejoined("###", [0, 2], 1_000_001) == [1, 2]
+  expect rejoined("#.#", [0, 2], Int.max_value()) == [0, 2]
+}
+
+test "a pinned item neither moves nor gives way" {
+  expect rejoined("###", [0, 1, 2], Int.max_value(), [0]) == [0, 2, 1]
+  expect rejoined("###", [0, 1, 2], Int.max_value(), [1]) == [0, 1, 2]
+  expect rejoined("###", [0, 1, 2], Int.max_value(), [0, 2]) == [0, 1, 2]
+}
