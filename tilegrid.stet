@@ -7,6 +7,7 @@ import ./src/assignment { assign }
 import ./src/costs as pricing { Costs, savings_come_from_pairs }
 import ./src/grids
 import ./src/neighbors as pairing { are_pairs_of, distinct_pairs, lost_count, lost_pairs }
+import ./src/outlines as tracing { outline_groups }
 import ./src/placements { displacement, is_placement }
 import ./src/problems { can_be_placed, check_items, check_neighbors }
 import ./src/shapes
@@ -19,6 +20,7 @@ pub type Coordinate = shapes.Coordinate
 pub type Evenness = aiming.Evenness
 pub type Grid = grids.Grid
 pub type Item = placements.Item
+pub type Outline = tracing.Outline
 pub type Pair = pairing.Pair
 pub type PairCost = pricing.PairCost
 pub type Point = shapes.Point
@@ -45,6 +47,8 @@ pub data Layout {
   cells: List<Cell>,
   // Where each item would ideally be. Its displacement is measured from here.
   targets: List<Point>,
+  // An outline for each group, in the order of their first items.
+  outlines: List<Outline>,
   // The neighbor pairs whose cells don't touch. Each is listed once, with its lower index first.
   lost_neighbors: List<Pair>,
   // The squared distances from the targets to the cells' centers, plus the cost of each lost pair.
@@ -122,6 +126,7 @@ pub fn arrange(
   cells = rejoin_neighbors(items, grid, costs, cells_before_swaps)
   proof savings_come_from_pairs(costs, cells_before_swaps, cells)
   Layout {
+    outlines: outline_groups(items, grid.shape, cells),
     lost_neighbors: lost_pairs(grid.shape, cells, pairs),
     cost: costs.total(cells),
     cost_before_swaps: costs.total(cells_before_swaps),

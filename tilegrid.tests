@@ -59,3 +59,19 @@ test "a swap rejoins neighbors, unless lost pairs cost nothing" {
   expect layout.lost_neighbors.is_empty()
   expect arrange(items, grid, [(0, 2)], Options { lost_pair_cost: 0 }).lost_neighbors == [(0, 2)]
 }
+
+test "outlines go around where each group ends up after the swaps" {
+  items = [
+    Item { x: 0.0, y: 0.0, group: "west" },
+    item_at(1.0, 0.0),
+    Item { x: 2.0, y: 0.0, group: "west" },
+    Item { x: 3.0, y: 0.0, group: "east" },
+  ]
+
+  outlines = arrange(items, Grid.rectangle(:square, 4, 1), [(0, 2)]).outlines
+  expect outlines.map(outline => outline.group) == ["west", "east"]
+  expect outlines[0].rings.map(ring => ring.map(point => Int(point.x)))
+    == [[3000, 3000, 1000, 1000]]
+  expect outlines[1].rings.map(ring => ring.map(point => Int(point.x)))
+    == [[4000, 4000, 3000, 3000]]
+}
