@@ -1,0 +1,157 @@
+// Compares layouts with a slow model that's written from the spec. It uses only what a caller can
+// see, and has its own geometry.
+import random
+import tilegrid { Cell, Grid, Item, Layout, Options, Pair, Point, Shape }
+
+data Request { items: List<Item>, grid: Grid, neighbors: List<Pair>, options: Options }
+
+// Positions come from few values, so that many of them tie or coincide.
+fn random_request(seed: u32, side: Size, max_items: Size) -> Request {
+  var rng = random.new(seed)
+  shape = Shape.all[rng.below(3)]
+  var cells = Grid.rectangle(shape, side, side).cells.keys().filter(_ => rng.chance(0.8))
+  rng.shuffle(edit cells)
+
+  var items = List<Item>(), neighbors = List<Pair>()
+  for i in 0..min(cells.size, rng.between(1, max_items)) {
+    pin = if rng.chance(0.15) { some(cells[i]) } else { none }
+    items.push(Item { x: F64(rng.below(side + 2)), y: F64(rng.below(side + 2)), pin })
+    if i == 0 { continue }
+    for _ in 0..rng.below(4) {
+      other = rng.below(i)
+      neighbors.push(if rng.chance(0.5) { (i, other) } else { (other, i) })
+    }
+  }
+
+  options = Options {
+    y_axis: if rng.chance(0.5) { :up } else { :down },
+    evenness: [0.0, 0.3, 1.0][rng.below(3)],
+    lost_pair_cost: [0, 1_000_000, 4_000_000, Int.max_value()][rng.below(4)],
+  }
+
+  Request { items, grid: Grid { shape, cells: Set.of(cells) }, neighbors, options }
+}
+
+fn Request.layout(self) -> Layout { tilegrid.arrange(@items, @grid, @neighbors, @options) }
+
+fn Request.center(self, cell: Cell) -> (Int, Int) {
+  match @grid.shape {
+    :square => (500 + 1000 * cell.column, 500 + 1000 * cell.row)
+    :hex_rows => ([500, 1000][cell.row % 2] + 1000 * cell.column, 577 + 866 * cell.row)
+    :hex_columns => (577 + 866 * cell.column, [500, 1000][cell.column % 2] + 1000 * cell.row)
+  }
+}
+
+fn Request.gap(self, from: (Int, Int), cell: Cell) -> Int {
+  (x, y) = @center(cell)
+  (x - from.0).pow(2) + (y - from.1).pow(2)
+}
+
+fn Request.touch(self, a: Cell, b: Cell) -> Bool { 0 < @gap(@center(a), b) < 1_100_000 }
+
+// Whether these cells are right for the first items.
+fn Request.allows(self, cells: [Cell]) -> Bool {
+  for i, cell in cells {
+    if not @grid.cells.has(cell) or cells[..i].has(cell) { return false }
+    if (@items[i].pin else cell) != cell { return false }
+  }
+
+  true
+}
+
+fn Request.lost(self, cells: [Cell]) -> List<Pair> {
+  var lost = List<Pair>()
+  for a in 0..cells.size {
+    for b in a + 1..cells.size {
+      are_neighbors = @neighbors.has((a, b)) or @neighbors.has((b, a))
+      if are_neighbors and not @touch(cells[a], cells[b]) { lost.push((a, b)) }
+    }
+  }
+
+  lost
+}
+
+fn Request.displacement(self, targets: [Point], cells: [Cell]) -> Int {
+  var total = 0
+  for i, cell in cells { total += @gap((targets[i].x, targets[i].y), cell) }
+  total
+}
+
+fn Request.cost(self, targets: [Point], cells: [Cell]) -> i128 {
+  i128(@options.lost_pair_cost) * @lost(cells).size + @displacement(targets, cells)
+}
+
+fn Request.every_placement(self) -> List<List<Cell>> {
+  var placements: List<List<Cell>> = [[]]
+  for _ in @items {
+    longer = placements.flat_map(cells => @grid.cells.keys().map(cell => cells + [cell]))
+    placements = longer.filter(cells => @allows(cells))
+  }
+
+  placements
+}
+
+test "no placement has less displacement than the one before the swaps" (seed: u32) {
+  request = random_request(seed, 3, 5)
+  layout = request.layout()
+  placements = request.every_placement()
+  expect placements.has(layout.cells_before_swaps)
+  expect placements.map(cells => request.displacement(layout.targets, cells)).min()
+    == request.displacement(layout.targets, layout.cells_before_swaps)
+}
+
+test "the cells, the report and the costs are as the spec says" (seed: u32) {
+  request = random_request(seed, 6, 36)
+  layout = request.layout()
+  expect layout.cells.size == request.items.size and request.allows(layout.cells)
+  expect layout.lost_neighbors.sorted() == request.lost(layout.cells)
+  expect layout.cost == request.cost(layout.targets, layout.cells)
+  expect layout.cost_before_swaps == request.cost(layout.targets, layout.cells_before_swaps)
+  expect layout.cost <= layout.cost_before_swaps
+}
+
+test "no swap is left that would join a lost pair at a lower cost" (seed: u32) {
+  request = random_request(seed, 4, 12)
+  layout = request.layout()
+  for (mover, partner) in layout.lost_neighbors.flat_map(((a, b)) => [(a, b), (b, a)]) {
+    for to in request.grid.cells {
+      if not request.touch(to, layout.cells[partner]) { continue }
+      var swapped = layout.cells.map(cell => if cell == to { layout.cells[mover] } else { cell })
+      swapped[mover] = to
+      if request.allows(swapped) { expect request.cost(layout.targets, swapped) >= layout.cost }
+    }
+  }
+}
+
+test "the order of a grid's cells makes no difference" (seed: u32) {
+  request = random_request(seed, 5, 25)
+  grid = Grid { shape: request.grid.shape, cells: Set.of(request.grid.cells.keys().reversed()) }
+  expect Request { ..request, grid }.layout() == request.layout()
+}
+
+test "a scatter that's already a grid keeps its shape" (seed: u32, shape: Shape) {
+  var rng = random.new(seed)
+  grid = Grid.rectangle(shape, rng.between(1, 7), rng.between(1, 7))
+  var cells = grid.cells.keys()
+  rng.shuffle(edit cells)
+  items = cells.map(cell => Item {
+    x: F64(shape.center(cell).x) * 3.0,
+    y: F64(shape.center(cell).y) - 9.0,
+  })
+
+  expect tilegrid.arrange(items, grid, options: Options { evenness: rng.float() }).cells == cells
+}
+
+test "any finite positions can be arranged" (
+  positions: List<(F64, F64)>,
+  shape: Shape,
+  options: Options,
+) {
+  items = positions.map(((x, y)) => Item { x, y })
+  grid = Grid.rectangle(shape, 4, items.size.ceil_div(4))
+  if items.all(item => item.x.is_finite() and item.y.is_finite()) {
+    expect Set.of(tilegrid.arrange(items, grid, options: options).cells).size == items.size
+  } else {
+    expect tilegrid.arrange(items, grid, options: options) fails :not_finite(_)
+  }
+}
