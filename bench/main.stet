@@ -23,7 +23,10 @@ fn main() -> u8 {
     1.0,
   )
   time("clustered, half evened", scatter(:clustered, count), full, 0.5)
+  time("the same, with a tenth spare", scatter(:clustered, count * 9 / 10), full, 0.5)
   time("clustered, not evened", scatter(:clustered, count), full, 0.0)
+  time("the same, with half spare", scatter(:clustered, count / 2), full, 0.0)
+  time("coincident, not evened", scatter(:coincident, count), full, 0.0)
   0
 }
 

@@ -39,3 +39,28 @@ test "the total is the graph library's" (seed: u32, count: Few, spare: Few) {
   expect seats.size == count and Set.of(seats).size == count
   expect total(targets, centers, seats) == least_total(targets, centers)
 }
+
+// A small problem is solved before patience runs out, so this takes the other way itself.
+test "estimated or random starting prices give the same total" (seed: u32, count: Few, spare: Few) {
+  var rng = random.new(seed)
+  width = [1, 4, 300, 20_000][rng.below(4)]
+  targets = scatter(edit rng, count, width / rng.between(1, 5) + 1)
+  centers = scatter(edit rng, count + spare / rng.between(1, 20), width)
+  random_prices = centers.map(_ => rng.below(width * width))
+  for start in [estimate_prices(targets, centers), random_prices] {
+    matching = matching_from(targets, centers, start)
+    expect Set.of(matching.seats).size == count
+    expect total(targets, centers, matching.seats) == least_total(targets, centers)
+    for seat, price in matching.prices {
+      expect price == 0 or (price > 0 and matching.seats.has(seat))
+    }
+  }
+}
+
+test "crowded targets, which outlast the patience, get the graph library's total" (seed: u32) {
+  var rng = random.new(seed)
+  targets = scatter(edit rng, 100, 300)
+  centers = scatter(edit rng, 100 + rng.below(30), 20_000)
+  seats = cheapest_matching(targets, centers).seats
+  expect total(targets, centers, seats) == least_total(targets, centers)
+}
