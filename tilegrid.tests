@@ -75,3 +75,19 @@ test "outlines go around where each group ends up after the swaps" {
   expect outlines[1].rings.map(ring => ring.map(point => Int(point.x)))
     == [[4000, 4000, 3000, 3000]]
 }
+
+// The total is beyond 64 bits, since nearly every item is as far from its target as can be.
+test "a grid can reach the largest coordinates" {
+  last = 99_999
+  near = List.filled_by(3, column => cell_at(column, 0))
+  far = List.filled_by(600, at => cell_at(last - at, last))
+  grid = Grid { shape: each(Shape.all), cells: Set.of(near + far) }
+  items = [item_at(1.0, 1.0)] + List.filled(600, Item { x: 0.0, y: 0.0, group: "far" })
+  layout = arrange(items, grid, [(0, 1)], Options { evenness: 0.0 })
+  expect layout.cost > Int.max_value() and Set.of(layout.cells).size == 601
+}
+
+test "pins can fill the whole grid" {
+  layout = arrange([pinned_to(1, 0), pinned_to(0, 0)], Grid.rectangle(:square, 2, 1), [(0, 1)])
+  expect layout.cells == [cell_at(1, 0), cell_at(0, 0)] and layout.lost_neighbors.is_empty()
+}

@@ -1,0 +1,29 @@
+// Arranges inputs of a real size, and checks the results from outside.
+import random
+import tilegrid { Cell, Grid, Item, Options, Pair }
+
+fn main() {
+  var rng = random.new(7)
+  items = List.filled_by(10_000, i => {
+    cluster = F64(i % 5)
+    Item { x: cluster * 9.0 + rng.normal(), y: cluster * cluster + rng.normal(), group: "{i % 5}" }
+  })
+
+  chain = List.filled_by(9_995, i => (i, i + 5))
+  check("a full sheet", items, Grid.rectangle(:square, 100, 100), chain, 1.0)
+  check("a crowded map", items[..3_000], Grid.rectangle(:hex_rows, 60, 55), chain[..2_995], 0.2)
+  check("a huge grid", items[..50], Grid.rectangle(:hex_columns, 700, 700), chain[..45], 1.0)
+
+  star = List.filled_by(2_499, i => (0, i + 1))
+  check("one neighbor of all", items[..2_500], Grid.rectangle(:square, 50, 50), star, 1.0)
+}
+
+fn check(name: Str, items: [Item], grid: Grid, neighbors: [Pair], evenness: F64) {
+  start = Clock.monotonic()
+  layout = tilegrid.arrange(items, grid, neighbors, Options { evenness })
+  taken = Set.of(layout.cells)
+  lost = neighbors.filter(((a, b)) => not grid.shape.touches(layout.cells[a], layout.cells[b]))
+  if taken.size != items.size or not grid.cells.has_all(taken) { panic("an item has no cell") }
+  if layout.lost_neighbors != lost { panic("the report is wrong") }
+  Console.print("{name}: {lost.size} pairs lost, in {Clock.monotonic() - start}")
+}
