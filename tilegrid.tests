@@ -32,6 +32,14 @@ test "items that can't be placed are refused, with the reason" {
 test "a problem says which items it's about" {
   expect "{Problem.too_few_cells(3, 1)}" == "3 items don't fit in 1 cell"
   expect "{Problem.shared_pin(0, 4)}" == "items 0 and 4 are pinned to the same cell"
+  for problem in [
+    Problem.not_finite(7),
+    :pin_not_allowed(7),
+    :no_such_neighbor(7),
+    :own_neighbor(7),
+  ] {
+    expect "{problem}".contains("item 7")
+  }
 }
 
 test "the report lists each pair that doesn't touch once, lower index first" {

@@ -5,11 +5,12 @@ part proofs/assignment
 import ./grids { Grid }
 import ./matching { cheapest_matching }
 import ./placements { Item, are_distinct, displacement, is_placement, open_cells }
+import ./problems { can_be_placed }
 import ./shapes { Cell, Point, Shape, squared_distance }
 
-// The pins have to be different allowed cells, and the grid has to have room for every item.
 pub fn assign(items: [Item], grid: Grid, targets: [Point]) -> List<Cell> {
   require targets.size == items.size
+  proved require can_be_placed(items, grid)
 
   claim is_placement(items, grid, result)
   claim every other: List<Cell> {

@@ -20,3 +20,7 @@ test "the extent reaches the farthest corners" {
   expect Grid.rectangle(:hex_rows, 3, 2).extent() == Point { x: 3500, y: 2020 }
   expect Grid.rectangle(:hex_columns, 2, 3).extent() == Point { x: 2020, y: 3500 }
 }
+
+test "a bad picture says where it's wrong" {
+  expect "{BadPicture.unknown_mark(Cell { column: 4, row: 1 })}".starts_with("column 4 of row 1 ")
+}

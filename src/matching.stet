@@ -38,6 +38,7 @@ pub fn cheapest_matching(targets: [Point], centers: [Point]) -> Matching {
   for newcomer in 0..targets.size {
     steps += market.admit(newcomer)
     if steps > patience * targets.size {
+      // allow(may-not-terminate): a sample is a quarter of the size, and an empty one takes no steps.
       return matching_from(targets, centers, estimate_prices(targets, centers))
     }
   }

@@ -14,10 +14,10 @@ pub type Evenness = F64 where 0.0 <= it <= 1.0
 // The smallest upright rectangle that holds some places.
 type Bounds { low: Place, high: Place }
 
-// The positions have to be finite. Pins play no part, so pinning one item never shifts the target
-// of another.
+// Pins play no part, so pinning one item never shifts the target of another.
 pub fn find_targets(items: [Item], grid: Grid, y_axis: YAxis, evenness: Evenness) -> List<Point> {
   require items.size <= grid.cells.size
+  proved require every item in items { item.x.is_finite() and item.y.is_finite() }
   claim result.size == items.size
 
   if items.is_empty() { return [] }
