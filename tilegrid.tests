@@ -14,6 +14,19 @@ test "north is at the top when y grows up" {
   expect layout.cells == [cell_at(0, 1), cell_at(0, 0)]
 }
 
+test "no two of a few countries on a roomy grid are the wrong way around" {
+  (spain, france, italy) = (item_at(-4.0, 40.0), item_at(2.0, 47.0), item_at(12.0, 43.0))
+  (ireland, britain) = (item_at(-8.0, 53.0), item_at(-2.0, 54.0))
+  items = [spain, france, italy, ireland, britain]
+  cells = arrange(items, Grid.rectangle(:square, 3, 3), options: Options { y_axis: :up }).cells
+  for i, a in items {
+    for j, b in items {
+      if a.x < b.x { expect cells[i].column <= cells[j].column }
+      if a.y > b.y { expect cells[i].row <= cells[j].row }
+    }
+  }
+}
+
 test "no items need no cells" {
   expect arrange([], Grid.rectangle(:square, each(0, 2), 2)).cells.is_empty()
 }

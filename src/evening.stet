@@ -38,11 +38,29 @@ pub fn even_out(places: [Place], centers: [Place]) -> List<Place> {
       for rank, i in ranking(depths) { moves[i] += direction.scale(goals[at][rank] - depths[i]) }
     }
 
+    cancel_spin(evened, edit moves)
+
     // On average, a direction sees half of the move that's needed.
     for i, edit place in evened { place += moves[i].scale(2.0 / F64(fan_size)) }
   }
 
   evened
+}
+
+// Takes out the part of the moves that would turn the whole scatter about its middle. Each fan is a
+// little past the last one, and would otherwise drag a small scatter around with it.
+fn cancel_spin(places: [Place], edit moves: List<Place>) {
+  var middle = vec2(0.0, 0.0)
+  for place in places { middle += place.scale(1.0 / F64(places.size)) }
+
+  // How each place would move if the scatter turned. None does if they're all at the middle.
+  tangents = places.map(place => vec2(middle.y - place.y, place.x - middle.x))
+  inertia = tangents.sum(tangent => tangent.length_squared())
+  if inertia == 0.0 { return }
+
+  var spin = 0.0
+  for i, tangent in tangents { spin += tangent.dot(moves[i]) / inertia }
+  for i, tangent in tangents { moves[i] -= tangent.scale(spin) }
 }
 
 // None of the directions is along an axis, where a scatter in rows or columns would be all ties.

@@ -142,6 +142,27 @@ test "a scatter that's already a grid keeps its shape" (seed: u32, shape: Shape)
   expect tilegrid.arrange(items, grid, options: Options { evenness: rng.float() }).cells == cells
 }
 
+// Items that are nearly level can end up either way around, so this counts over many scatters.
+test "on a grid with spare cells, at most a tenth of all directions are reversed" {
+  (side, count) = each((2, 3), (3, 3), (3, 5), (3, 7), (4, 6), (6, 20))
+  var rng = random.new(1), reversed = 0, directions = 0
+  for trial in 0..90 {
+    shape = Shape.all[trial % 3]
+    items = List.filled_by(count, _ => Item { x: rng.float(), y: rng.float() })
+    cells = tilegrid.arrange(items, Grid.rectangle(shape, side, side)).cells
+    centers = cells.map(cell => shape.center(cell))
+    directions += count * (count - 1)
+    for i, a in items {
+      for j, b in items {
+        if a.x < b.x and centers[i].x > centers[j].x { reversed += 1 }
+        if a.y < b.y and centers[i].y > centers[j].y { reversed += 1 }
+      }
+    }
+  }
+
+  expect reversed <= directions / 10
+}
+
 test "any finite positions can be arranged" (
   positions: List<(F64, F64)>,
   shape: Shape,
