@@ -69,14 +69,21 @@ fn direction_at(index: Int) -> Place {
   vec2(angle.cos(), angle.sin())
 }
 
-// Splits the centers into equal shares along a direction, and returns the middle of each.
+// Splits the centers into equal shares along a direction, and returns the mean of each. A center
+// that straddles two shares counts toward both, in proportion.
 fn shares(centers: [Place], direction: Place, count: Size) -> List<F64> {
   var depths = centers.map(center => center.dot(direction))
   depths.sort_by(depth => depth)
   List.filled_by(count, share => {
-    // If the middle falls between two centers, these are the two. Otherwise they're the same one.
-    middle = (2 * share + 1) * depths.size
-    (depths[(middle - 1) / (2 * count)] + depths[middle / (2 * count)]) / 2.0
+    // On this scale a center is `count` long, so that every share starts at a whole number.
+    (start, end) = (share * depths.size, (share + 1) * depths.size)
+    var mean = 0.0
+    for at in start / count..end.ceil_div(count) {
+      overlap = min(end, (at + 1) * count) - max(start, at * count)
+      mean += depths[at] * (F64(overlap) / F64(depths.size))
+    }
+
+    mean
   })
 }
 

@@ -47,6 +47,11 @@ test "canceling the spin leaves a shift and a spread as they were" {
   expect moves == [vec2(-1.0, 5.0), vec2(1.0, 5.0)]
 }
 
+test "a center that straddles two shares counts toward both" {
+  centers = [vec2(6.0, 0.0), vec2(0.0, 0.0), vec2(3.0, 0.0)]
+  expect shares(centers, vec2(1.0, 0.0), 2) == [1.0, 5.0]
+}
+
 test "equal values stay equal, and zero has no sign" {
   expect by_rank([5.0, 0.0, -0.0, -1.0], [10.0, 20.0, 30.0, 40.0]) == [40.0, 25.0, 25.0, 10.0]
 }
