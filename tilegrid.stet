@@ -124,6 +124,8 @@ pub fn arrange(
   cells_before_swaps = assign(items, grid, targets)
   costs = Costs.new(grid.shape, targets, pairs, options.lost_pair_cost)
   cells = rejoin_neighbors(items, grid, costs, cells_before_swaps)
+
+  // The displacement was already the least, so whatever the swaps saved came from joining pairs.
   proof savings_come_from_pairs(costs, cells_before_swaps, cells)
   Layout {
     outlines: outline_groups(items, grid.shape, cells),

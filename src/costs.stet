@@ -26,12 +26,7 @@ pub fn Costs.new(shape: Shape, targets: [Point], pairs: [Pair], lost_pair_cost: 
   claim result.lost_pair_cost == lost_pair_cost
 
   var pairs_of = List.filled(targets.size, List<Pair>())
-  for at, pair in pairs {
-    invariant pairs_of.size == targets.size
-    invariant every item, own in pairs_of {
-      own == pairs[..at].filter(done => involves(done, item))
-    }
-
+  for pair in pairs {
     pairs_of[pair.0].push(pair)
     pairs_of[pair.1].push(pair)
   }

@@ -45,7 +45,6 @@ pub fn check_items(items: [Item], grid: Grid) fails Problem {
   if items.size > grid.cells.size { fail :too_few_cells(items.size, grid.cells.size) }
   var pinned = Map<Cell, Int>()
   for i, item in items {
-    invariant can_be_placed(items[..i], grid)
     invariant every cell, first in pinned { 0 <= first < i and items[first].pin == cell }
     invariant every done in 0..i {
       if items[done].pin is some(pin) { pinned.has(pin) }

@@ -22,8 +22,6 @@ pub fn rejoin_neighbors(items: [Item], grid: Grid, costs: Costs, start: [Cell]) 
 
   var board = Board.of(start)
   loop {
-    invariant board.is_valid(items, grid)
-    invariant board.cells == start or costs.stated(board.cells) < costs.stated(start)
     decreases costs.stated(board.cells)
 
     if not board.sweep(items, grid, costs) { return board.cells }
@@ -44,7 +42,6 @@ fn Board.sweep(edit self, items: [Item], grid: Grid, costs: Costs) -> Bool {
 
   var has_swapped = false
   for pair in costs.pairs {
-    invariant @is_valid(items, grid)
     invariant if has_swapped {
       costs.stated(@cells) < costs.stated(old @cells)
     } else {

@@ -50,6 +50,7 @@ proof fn no_placement_is_cheaper(
   require are_fair_prices(items, grid, targets, cells, prices)
   claim displacement(grid.shape, targets, cells) <= displacement(grid.shape, targets, other)
 
+  // The other placement keeps the pins too, so its unpinned items are in cells that have prices.
   prove every i in 0..items.size { items[i].pin is not none or prices.has(other[i]) }
 
   outlays_add_up(grid.shape, targets, cells, prices, other, items.size)
@@ -88,6 +89,7 @@ proof fn prices_are_already_paid(prices: Map<Cell, Int>, cells: [Cell], other: [
 
   if other.last() is some(last) {
     if cells.find(last) is some(at) {
+      // A cell that both placements use comes off both totals.
       sum_without(cells, at, cell => price_of(prices, cell))
       prices_are_already_paid(prices, cells.without(at), other[..other.size - 1])
     } else {
