@@ -52,6 +52,7 @@ fn pin_of(code: Str) -> Cell? {
   match code {
     "AK" => Cell { column: 0, row: 0 }
     "HI" => Cell { column: 0, row: 6 }
+    "ME" => Cell { column: 11, row: 0 }
     else => none
   }
 }
