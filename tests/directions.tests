@@ -1,4 +1,5 @@
 // Checks that close items keep their directions and stay close, from what a caller can see.
+import random
 import tilegrid { Cell, Grid, Item, Options, Pair, Shape }
 
 // Of some close pairs, how many were turned around and how many landed far apart.
@@ -128,4 +129,116 @@ test "a far column doesn't squash the other three together" {
   items = List.filled_by(16, i => Item { x: [0.0, 1.0, 2.0, 1e9][i % 4], y: F64(i / 4) })
   expect tilegrid.arrange(items, Grid.rectangle(:square, 4, 4)).cells
     == List.filled_by(16, i => Cell { column: i % 4, row: i / 4 })
+}
+
+// A sheet takes about half a second, so a test draws only this many.
+const sheet_count = 24
+
+fn every_shape(side: Size) -> List<Grid> {
+  Shape.all.map(shape => Grid.rectangle(shape, side, side))
+}
+
+// Half of the sheets fill their grid, and the others leave up to a fifth of it spare.
+fn random_sheet(edit rng: random.Rng, side: Size, corners: [(Int, Int)]) -> List<Item> {
+  spare = if rng.chance(0.5) { 0 } else { rng.between(1, side * side / 5) }
+  sheet(side * side - spare, corners, rng.between(1, 1_000_000))
+}
+
+fn random_evenness(edit rng: random.Rng) -> F64 {
+  if rng.chance(0.5) { 1.0 } else { F64(rng.between(0, 20)) / 20.0 }
+}
+
+test "with a cluster in each quarter, at most 5% of close pairs are turned and 2% far" {
+  var rng = random.new(each(0..sheet_count))
+  side = rng.between(16, 20)
+  corners = List.filled_by(4, i => (i % 2 * 4000 + rng.below(1500), i / 2 * 4000 + rng.below(1500)))
+  items = random_sheet(edit rng, side, corners)
+  harm = harm_to(items, every_shape(side), random_evenness(edit rng))
+  expect harm.turned <= harm.pairs * 5 / 100
+  expect harm.far <= harm.pairs * 2 / 100
+}
+
+// Clusters that happen to be in a line are stretched into strips, which costs more pairs.
+test "with clusters anywhere, at most 10% of close pairs are turned and 15% far" {
+  var rng = random.new(each(0..sheet_count))
+  side = rng.between(12, 18)
+  corners = List.filled_by(rng.between(1, 8), _ => (rng.below(6000), rng.below(6000)))
+  items = random_sheet(edit rng, side, corners)
+  harm = harm_to(items, every_shape(side), random_evenness(edit rng))
+  expect harm.turned <= harm.pairs * 10 / 100
+  expect harm.far <= harm.pairs * 15 / 100
+}
+
+// So two items that are level are never mirrored, and no two are the wrong way around on both axes.
+test "on a small full grid, a pair only loses its order on one axis to keep it on the other" (
+  seed: u32,
+  shape: Shape,
+) {
+  var rng = random.new(seed)
+  allowed = Grid.rectangle(shape, rng.between(1, 8), rng.between(1, 8)).cells
+    .keys()
+    .filter(_ => rng.chance(0.9))
+  items =
+    allowed.map(_ => Item { x: 5.0.powi(rng.below(12)), y: F64(rng.below(3) * 50 + rng.below(4)) })
+  centers = tilegrid.arrange(items, Grid { shape, cells: Set.of(allowed) }).cells
+    .map(cell => shape.center(cell))
+  for i, a in items {
+    for j, b in items {
+      across = (b.x - a.x) * F64(centers[j].x - centers[i].x)
+      down = (b.y - a.y) * F64(centers[j].y - centers[i].y)
+      expect min(across, down) >= 0.0 or max(across, down) > 0.0
+    }
+  }
+}
+
+test "a far outlier doesn't shuffle the other items" {
+  (x, y) = each((1e9, 0.0), (-1e9, 1e9))
+  items = sheet(399, four_clusters) + [Item { x, y }]
+  harm = harm_to(items, every_shape(each(20, 22)), each(1.0, 0.5))
+  expect harm.turned <= harm.pairs * 5 / 100
+  expect harm.far <= harm.pairs * 2 / 100
+}
+
+type Huddle = clusters | line | points
+
+test "however items huddle, each quarter of a roomy grid gets 20% to 30% of them" (
+  seed: u32,
+  shape: Shape,
+  huddle: Huddle,
+) {
+  var rng = random.new(seed)
+  side = 2 * rng.between(7, 15)
+  corners = List.filled_by(rng.between(1, 6), _ => (rng.below(9000), rng.below(9000)))
+  var items = sheet(rng.between(100, 180), corners)
+  for i, edit item in items {
+    match huddle {
+      :clusters => {}
+      :line => item.y = item.x
+      :points =>
+        (item.x, item.y) = (F64(corners[i % corners.size].0), F64(corners[i % corners.size].1))
+    }
+  }
+
+  for count in quarter_counts(
+    tilegrid.arrange(items, Grid.rectangle(shape, side, side)).cells,
+    side,
+  ) {
+    expect items.size * 20 <= count * 100 <= items.size * 30
+  }
+}
+
+test "items in a line are spread as widely as any" {
+  items = List.filled_by(each(100..110), i => Item { x: F64(i), y: F64(i) })
+  for count in quarter_counts(tilegrid.arrange(items, Grid.rectangle(:square, 20, 20)).cells, 20) {
+    expect items.size * 20 <= count * 100 <= items.size * 30
+  }
+}
+
+test "a large scatter that's nearly a grid keeps its shape" {
+  var rng = random.new(1)
+  grid = Grid.rectangle(each(Shape.all), 36, 25)
+  cells = grid.cells.keys()
+  centers = cells.map(cell => grid.shape.center(cell))
+  items = centers.map(at => Item { x: F64(at.x + rng.below(400)), y: F64(at.y + rng.below(400)) })
+  expect tilegrid.arrange(items, grid, options: Options { evenness: each(1.0, 0.5) }).cells == cells
 }
