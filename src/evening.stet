@@ -5,9 +5,8 @@
 // says that it belongs. That's known as sliced optimal transport. It follows a grid of any outline,
 // and unlike cutting the scatter into strips, it leaves no seams between neighbors.
 import math { pi }
-import vectors { Vec2, vec2 }
-
-pub type Place = Vec2<F64>
+import vectors { vec2 }
+import ./bounds { Place }
 
 // Each round uses one fan of evenly spaced directions. The fans take turns, since a single one lets
 // places settle along a line that looks even from all of its directions.
