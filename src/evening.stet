@@ -2,11 +2,12 @@
 //
 // Seen from any one direction, an even scatter has its nth place where the cells have their nth
 // share. So each round looks from several directions, and moves every place toward where its rank
-// says that it belongs. That's known as sliced optimal transport. It follows a grid of any outline,
-// and unlike cutting the scatter into strips, it leaves no seams between neighbors.
+// says that it belongs. That's known as sliced optimal transport. It finds evenly spread spots on a
+// grid of any outline, but shuffles close places on the way, so those then have to be untangled.
 import math { pi }
 import vectors { vec2 }
-import ./bounds { Place }
+import ./bounds { Bounds, Place }
+import ./untangling { snap, untangle }
 
 // Each round uses one fan of evenly spaced directions. The fans take turns, since a single one lets
 // places settle along a line that looks even from all of its directions.
@@ -17,9 +18,44 @@ const direction_count = fan_count * fan_size
 // More rounds, or longer moves, gain little evenness and start to shuffle neighbors.
 const round_count = 32
 
-// The places can be on any scale, and the result is on the scale of the centers.
+// The places can be on any scale. The centers and the result are in a Point's units.
 pub fn even_out(places: [Place], centers: [Place]) -> List<Place> {
   require 0 < places.size <= centers.size
+  claim result.size == places.size
+
+  var spots = find_spots(places, centers)
+  is_full = places.size == centers.size
+  if is_full { snap(edit spots, centers) }
+
+  // The guides say which way each place lies from the others. Ranks tell close places apart however
+  // tight their cluster is, and the places themselves show which gaps are the wide ones.
+  room = Bounds.of(centers)
+  ranked = room.stretch(ranks(places))
+  stretched = room.stretch(pull_in_outliers(places))
+  guides = List.filled_by(places.size, i => ranked[i].mix(stretched[i], 0.5))
+  untangle(edit spots, guides, room)
+  spots
+}
+
+// Replaces each coordinate with its rank along its axis.
+fn ranks(places: [Place]) -> List<Place> {
+  steps = List.filled_by(places.size, rank => F64(rank))
+  xs = by_rank(places.map(place => place.x), steps)
+  ys = by_rank(places.map(place => place.y), steps)
+  List.filled_by(places.size, i => vec2(xs[i], ys[i]))
+}
+
+// Moves the outermost 3% on each side in to the edge of the rest, so that they don't set the scale.
+fn pull_in_outliers(places: [Place]) -> List<Place> {
+  xs = places.map(place => place.x).sorted_by(x => x)
+  ys = places.map(place => place.y).sorted_by(y => y)
+  first = places.size * 3 / 100
+  last = places.size - 1 - first
+  places.map(place => vec2(place.x.clamp(xs[first], xs[last]), place.y.clamp(ys[first], ys[last])))
+}
+
+// Returns a spot for each place, which is in the right part of the grid.
+fn find_spots(places: [Place], centers: [Place]) -> List<Place> {
   claim result.size == places.size
 
   // The first step only compares coordinates, so a far outlier can't squash the rest together.

@@ -1,7 +1,7 @@
 import random
 
 fn lattice(side: Size) -> List<Place> {
-  List.filled_by(side * side, i => vec2(F64(i % side), F64(i / side)))
+  List.filled_by(side * side, i => vec2(F64(i % side), F64(i / side)).scale(1000.0))
 }
 
 // The most places that are nearest to any one center.
@@ -18,7 +18,8 @@ fn worst_crowd(places: [Place], centers: [Place]) -> Int {
 
 test "rows and columns with uneven gaps become the lattice" {
   centers = lattice(5)
-  evened = even_out(centers.map(center => vec2(center.x.exp(), center.y.powi(9))), centers)
+  places = centers.map(center => vec2((center.x / 1000.0).exp(), center.y.powi(9)))
+  evened = even_out(places, centers)
   for i, place in evened { expect (place - centers[i]).length_squared() < 1e-12 }
 }
 
@@ -37,8 +38,8 @@ test "places that coincide are spread too" {
 // The last place is the corner that faces the gap. Both arms of the grid pull on it equally, so it
 // stays between them, and the assignment picks one.
 test "places keep out of a quarter that the grid lacks" {
-  centers = lattice(10).filter(center => center.x < 5.0 or center.y < 5.0)
-  expect even_out(lattice(8), centers)[..63].all(place => place.x < 5.5 or place.y < 5.5)
+  centers = lattice(10).filter(center => center.x < 5000.0 or center.y < 5000.0)
+  expect even_out(lattice(8), centers)[..63].all(place => place.x < 5500.0 or place.y < 5500.0)
 }
 
 test "canceling the spin leaves a shift and a spread as they were" {

@@ -23,6 +23,8 @@ pub fn find_targets(items: [Item], grid: Grid, y_axis: YAxis, evenness: Evenness
   centers = grid.cells.keys().map(cell => place_of(grid.shape.center(cell)))
   room = Bounds.of(centers)
   stretched = room.stretch(positions)
+  if evenness == 0.0 { return stretched.map(place => room.nearest_point(place)) }
+
   evened = even_out(positions, centers)
   List.filled_by(items.size, i => {
     room.nearest_point(stretched[i].scale(1.0 - evenness) + evened[i].scale(evenness))
