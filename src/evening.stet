@@ -7,6 +7,8 @@
 import math { pi }
 import vectors { vec2 }
 import ./bounds { Bounds, Place }
+import ./shapes { cell_width }
+import ./smoothing { smooth }
 import ./untangling { snap, untangle }
 
 // Each round uses one fan of evenly spaced directions. The fans take turns, since a single one lets
@@ -17,6 +19,11 @@ const direction_count = fan_count * fan_size
 
 // More rounds, or longer moves, gain little evenness and start to shuffle neighbors.
 const round_count = 32
+
+// How far smoothing may move a place, as a part of the distance between spots. On a full grid it
+// stays inside its cell. The spots of a grid with spare cells are rougher, and need more.
+const reach_from_center = 0.49
+const reach_from_spot = 0.75
 
 // The places can be on any scale. The centers and the result are in a Point's units.
 pub fn even_out(places: [Place], centers: [Place]) -> List<Place> {
@@ -34,7 +41,10 @@ pub fn even_out(places: [Place], centers: [Place]) -> List<Place> {
   stretched = room.stretch(pull_in_outliers(places))
   guides = List.filled_by(places.size, i => ranked[i].mix(stretched[i], 0.5))
   untangle(edit spots, guides, room)
-  spots
+
+  spacing = F64(cell_width) * (F64(centers.size) / F64(places.size)).sqrt()
+  reach = if is_full { reach_from_center } else { reach_from_spot }
+  smooth(ranked, spots, reach * spacing)
 }
 
 // Replaces each coordinate with its rank along its axis.
