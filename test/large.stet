@@ -16,6 +16,24 @@ fn main() {
 
   star = List.filled_by(2_499, i => (0, i + 1))
   check("one neighbor of all", items[..2_500], Grid.rectangle(:square, 50, 50), star, 1.0)
+  check_directions(items, Grid.rectangle(:square, 100, 100))
+}
+
+// A sheet of this size is untangled in dozens of patches.
+fn check_directions(items: [Item], grid: Grid) {
+  cells = tilegrid.arrange(items, grid).cells
+  var turned = 0
+  for a, item in items {
+    var gaps = items.map(other => (other.x - item.x).powi(2) + (other.y - item.y).powi(2))
+    gaps[a] = F64.infinity()
+    b = gaps.find_min_by(gap => gap) else panic("there are items")
+    across = (items[b].x - item.x) * F64(cells[b].column - cells[a].column)
+    down = (items[b].y - item.y) * F64(cells[b].row - cells[a].row)
+    if across + down < 0.0 { turned += 1 }
+  }
+
+  Console.print("{turned} items are the wrong way around from their nearest")
+  if turned > items.size * 5 / 100 { panic("close items were shuffled") }
 }
 
 fn check(name: Str, items: [Item], grid: Grid, neighbors: [Pair], evenness: F64) {
