@@ -1,9 +1,7 @@
 # Notes
 
 ## Open questions
-- **Is displacement a distance or its square?** SPEC.md says "least total displacement". It's the square here. With plain distances, one item that jumps over a whole row costs the same as the row shifting by one, which spoils the directions that the spec wants kept.
-- **Do squares that meet only at a corner touch?** Not here. Cells touch when they share a side.
-- **What is "the stated cost"?** The spec doesn't state one. Here it's the total displacement, plus a price that the caller can set for each lost neighbor pair.
+- **Should evenness 0 keep directions beside a far outlier?** Close items are meant to keep their directions at every evenness, but evenness 0 is also meant to keep its targets, which are the stretched positions in whole units. Where stretching brings items within a thousandth of a cell, the two clash. The targets win here, so those items can come out either way around.
 
 ## Rules that must always hold
 1. Every item gets exactly one cell, and it's one that the grid allows.
@@ -13,9 +11,12 @@
 5. A swap is made only if it lowers the stated cost.
 6. The report lists exactly those neighbor pairs whose cells don't touch.
 7. A group's outline encloses that group's cells and no others.
+8. Evening out spreads a cluster without shuffling it: before any swap, nearly all close items keep their direction from each other, and stay close.
+9. At evenness 1, the items are spread over the whole grid, also when it has spare cells.
 
 ## Other rules
 - Each axis is stretched separately, so the scatter's proportions give way to the grid's. If all the items have the same x, or the same y, they start from the middle of that axis.
+- At evenness 1, a far outlier doesn't squash the other items together, and items that coincide are spread too.
 - A pinned item counts in the evening like any other, so a pin never shifts another item's target. Its own displacement counts in the cost.
 - The layout depends on the order of the items and the pairs where there are ties or competing swaps, but never on the order of the grid's cells.
 - A lost pair is listed with its lower index first, in the order in which the pairs were first given.

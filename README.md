@@ -27,7 +27,7 @@ fn main() {
 demo/main.stet draws a tile map of the USA. Build it with `stet build demo/main.stet -o tmp/demo`, and run `tmp/demo > tmp/usa.svg`, or `tmp/demo square`.
 
 ## How it works
-1. **Even out.** The scatter is stretched over the grid and its dense areas are spread, which gives each item a target.
+1. **Even out.** The scatter is stretched over the grid and its dense areas are spread, with close items kept the right way around. That gives each item a target.
 2. **Assign.** Items get cells at the least total *displacement*, which is the squared distance from an item's target to the center of its cell.
 3. **Swap.** For each pair of neighbors that don't touch, one of them is tried in the cells around the other, trading places with whoever is there. A swap is made only if it lowers the cost, and this goes on until no such swap is left.
 
@@ -53,7 +53,28 @@ Choose a grid with few spare cells, since items that are spread over a roomy one
 ## What you get
 A `Layout` has each item's `cells`, the `outlines` of the groups, the `lost_neighbors` and the `cost`, as well as the `targets`, `cells_before_swaps` and `cost_before_swaps`. An outline is a list of rings of points, clockwise around each piece and counterclockwise around each hole, ready for an SVG path. To draw the rest, use `shape.center(cell)`, `shape.corners(cell)` and `grid.extent()`.
 
-On one core, bench/main.stet fills a sheet of 2,500 items in about 0.1 s and one of 10,000 in about 2 s. With a low evenness, or if nearly all the positions coincide, those become up to 1 s and 20 s. Memory grows in step with the items, cells and pairs.
+On one core, bench/main.stet fills a sheet of 2,500 items in about 0.5 s and one of 10,000 in 2 to 6 s. With a lower evenness, or if nearly all the positions coincide, those become up to about 1 s and 25 s. Memory grows in step with the items, cells and pairs.
+
+## How well directions are kept
+A grid can't keep every direction. To measure the loss, join each item to its three nearest others. Such a pair is *turned* if the arrow between its cells is more than a right angle from the arrow between its positions, and *far* if its cells are more than three widths apart.
+
+For an even scatter, or a few compact clusters spread around the sheet, expect at most 5% turned and 2% far. That's before any swap, at any evenness, on any shape, and with up to a fifth of the cells spare. Other scatters have to be bent more. These are typical for 400 items at evenness 1:
+
+| Scatter | Grid | Turned | Far |
+|-|-|-:|-:|
+| No clusters | 20 by 20 squares | 0.1% | 0.1% |
+| Four compact clusters | 20 by 20 squares | 0.5% | 0.6% |
+| | 20 by 20 hexagons | 1% | 0.3% |
+| | 22 by 22 squares | 2% | 0.4% |
+| | 30 by 30 squares | 0.6% | 4% |
+| | 40 by 10 squares | 3% | 5% |
+| Twelve clusters with thin fringes | 20 by 20 squares | 0.6% | 3% |
+| Five clusters along a diagonal | 20 by 20 squares | 3% | 9% |
+| A thin ring | 20 by 20 squares | 2% | 18% |
+| A straight line | 20 by 20 squares | 0% | 64% |
+
+- Pins and swaps can turn more pairs, and in a scatter of a few dozen items each pair counts for over 1%.
+- With a far outlier or very tight clusters, keep the evenness at 0.5 or more. At 0 the scatter is only stretched, so an outlier squashes the rest, and gaps that shrink below a thousandth of a cell are lost.
 
 ## How sure it is
 **Checked on every call.** The search for the assignment isn't proved. Its answer is checked, and a wrong one would panic. It's proved that an answer which passes the check:
