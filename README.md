@@ -58,7 +58,7 @@ On one core, bench/main.stet fills a sheet of 2,500 items in about 0.5 s and one
 ## How well directions are kept
 A grid can't keep every direction. To measure the loss, join each item to its three nearest others. Such a pair is *turned* if the arrow between its cells is more than a right angle from the arrow between its positions, and *far* if its cells are more than three widths apart.
 
-For an even scatter, or a few compact clusters spread around the sheet, expect at most 5% turned and 2% far. That's before any swap, at any evenness, on any shape, and with up to a fifth of the cells spare. Other scatters have to be bent more. These are typical for 400 items at evenness 1:
+For an even scatter, or a few compact clusters spread around the sheet, expect at most 5% turned and 2% far. That's before any swap, at any evenness and on any shape of cell, if the grid has about the scatter's proportions and at most a fifth of its cells are spare. Other scatters have to be bent more. These are typical for 400 items at evenness 1:
 
 | Scatter | Grid | Turned | Far |
 |-|-|-:|-:|
@@ -73,6 +73,7 @@ For an even scatter, or a few compact clusters spread around the sheet, expect a
 | A thin ring | 20 by 20 squares | 2% | 18% |
 | A straight line | 20 by 20 squares | 0% | 64% |
 
+- Clusters that lie along a line or a curve are stretched into strips. On hexagons, with spare cells or on a large sheet, 5% to 10% of their pairs can be turned.
 - Pins and swaps can turn more pairs, and in a scatter of a few dozen items each pair counts for over 1%.
 - With a far outlier or very tight clusters, keep the evenness at 0.5 or more. At 0 the scatter is only stretched, so an outlier squashes the rest, and gaps that shrink below a thousandth of a cell are lost.
 
