@@ -5,6 +5,7 @@ pub module
 
 import ./src/assignment { assign }
 import ./src/costs as pricing { Costs, savings_come_from_pairs }
+import ./src/geometry { are_touching }
 import ./src/grids
 import ./src/neighbors as pairing { are_pairs_of, distinct_pairs, lost_count, lost_pairs }
 import ./src/outlines as tracing { outline_groups }
@@ -113,7 +114,7 @@ pub fn arrange(
       result.lost_neighbors.has(pair)
         == (pair.0 < pair.1
           and (neighbors.has(pair) or neighbors.has((pair.1, pair.0)))
-          and not grid.shape.touches(result.cells[pair.0], result.cells[pair.1]))
+          and not are_touching(grid.shape, result.cells[pair.0], result.cells[pair.1]))
     }
   }
 

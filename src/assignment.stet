@@ -2,6 +2,7 @@
 // the checks here decide, so the search can be changed without touching a proof.
 part proofs/assignment
 
+import ./geometry { center_of, squared_gap }
 import ./grids { Grid }
 import ./matching { cheapest_matching }
 import ./placements { Item, are_distinct, displacement, is_placement, open_cells }

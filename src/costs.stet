@@ -1,4 +1,5 @@
 // The stated cost of a placement: its displacement, plus a price for each lost pair of neighbors.
+import ./geometry { center_of, squared_gap }
 import ./neighbors { Pair, are_pairs_of, is_lost, lost_count }
 import ./placements { displacement }
 import ./shapes { Cell, Point, Shape, squared_distance }
@@ -45,7 +46,7 @@ pub fn Costs.total(self, cells: [Cell]) -> i128 {
   var moved: i128 = 0
   for item, cell in cells {
     invariant moved
-      == range_list(0, item).sum(i => squared_distance(@targets[i], @shape.center(cells[i])))
+      == range_list(0, item).sum(i => squared_gap(@targets[i], center_of(@shape, cells[i])))
 
     moved += squared_distance(@targets[item], @shape.center(cell))
   }
@@ -76,7 +77,7 @@ fn Costs.share(self, cells: [Cell], item: Size) -> i128 {
 
 spec fn Costs.stated_share(self, cells: [Cell], item: Int) -> Int {
   @lost_pair_cost * lost_count(@shape, cells, @pairs_of[item])
-    + squared_distance(@targets[item], @shape.center(cells[item]))
+    + squared_gap(@targets[item], center_of(@shape, cells[item]))
 }
 
 proof fn only_its_share_changes(costs: Costs, cells: [Cell], item: Int, to: Cell) {
@@ -90,8 +91,8 @@ proof fn only_its_share_changes(costs: Costs, cells: [Cell], item: Int, to: Cell
   sum_differs_at(
     range_list(0, cells.size),
     item,
-    i => squared_distance(costs.targets[i], costs.shape.center(cells[i])),
-    i => squared_distance(costs.targets[i], costs.shape.center(moved[i])),
+    i => squared_gap(costs.targets[i], center_of(costs.shape, cells[i])),
+    i => squared_gap(costs.targets[i], center_of(costs.shape, moved[i])),
   )
 }
 

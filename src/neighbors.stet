@@ -1,4 +1,5 @@
 // Pairs of items that should touch, and which of them a placement keeps apart.
+import ./geometry { are_touching }
 import ./shapes { Cell, Shape }
 
 // The indexes of two items.
@@ -42,5 +43,5 @@ pub spec fn lost_count(shape: Shape, cells: [Cell], pairs: [Pair]) -> Int {
 spec fn are_apart(shape: Shape, cells: [Cell], pair: Pair) -> Bool {
   0 <= pair.0 < cells.size
     and 0 <= pair.1 < cells.size
-    and not shape.touches(cells[pair.0], cells[pair.1])
+    and not are_touching(shape, cells[pair.0], cells[pair.1])
 }

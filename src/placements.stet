@@ -1,6 +1,7 @@
 // What it means to place items on a grid. A placement is a list with a cell for each item.
+import ./geometry { center_of, squared_gap }
 import ./grids { Grid }
-import ./shapes { Cell, Point, Shape, squared_distance }
+import ./shapes { Cell, Point, Shape }
 
 // One of the things to place. Only the positions' proportions matter, so they can be in any units.
 pub data Item { x: F64, y: F64, pin: Cell? = none, group: Text? = none }
@@ -22,7 +23,7 @@ pub spec fn are_distinct(cells: [Cell]) -> Bool {
 // The total of the squared distances from each item's target to the center of its cell.
 pub spec fn displacement(shape: Shape, targets: [Point], cells: [Cell]) -> Int {
   range_list(0, min(targets.size, cells.size))
-    .sum(i => squared_distance(targets[i], shape.center(cells[i])))
+    .sum(i => squared_gap(targets[i], center_of(shape, cells[i])))
 }
 
 // Returns the allowed cells that no item is pinned to, row by row.

@@ -1,5 +1,6 @@
 // The geometry of square and hexagonal cells. All of it is in whole units, so that costs compare
 // exactly and cells that touch have the very same corners.
+import ./geometry { are_touching, center_of, squared_gap }
 
 // The distance between the centers of two cells that are side by side.
 pub const cell_width = 1000
@@ -30,10 +31,14 @@ pub type Shape = square | hex_rows | hex_columns
 pub type Side = Int where 0 <= it < 6
 
 pub fn squared_distance(a: Point, b: Point) -> Int {
+  claim result == squared_gap(a, b)
+
   (a.x - b.x) * (a.x - b.x) + (a.y - b.y) * (a.y - b.y)
 }
 
 pub fn Shape.center(self, cell: Cell) -> Point {
+  claim result == center_of(self, cell)
+
   half = cell_width / 2
   match self {
     :square => Point { x: cell.column * cell_width + half, y: cell.row * cell_width + half }
@@ -50,7 +55,7 @@ pub fn Shape.center(self, cell: Cell) -> Point {
 
 // Whether two cells share a side. A cell doesn't touch itself.
 pub fn Shape.touches(self, a: Cell, b: Cell) -> Bool {
-  claim result == (a != b and squared_distance(@center(a), @center(b)) <= cell_width * cell_width)
+  claim result == are_touching(self, a, b)
 
   proof within_one_cell(@center(a).x - @center(b).x, @center(a).y - @center(b).y)
 

@@ -29,7 +29,7 @@ spec fn is_best_buy(shape: Shape, target: Point, cell: Cell, prices: Map<Cell, I
 }
 
 spec fn outlay(shape: Shape, target: Point, cell: Cell, prices: Map<Cell, Int>) -> Int {
-  squared_distance(target, shape.center(cell)) + price_of(prices, cell)
+  squared_gap(target, center_of(shape, cell)) + price_of(prices, cell)
 }
 
 spec fn price_of(prices: Map<Cell, Int>, cell: Cell) -> Int { prices.get(cell) else 0 }
@@ -71,9 +71,9 @@ proof fn outlays_add_up(
   }
 
   decreases count
-  claim range_list(0, count).sum(i => squared_distance(targets[i], shape.center(cells[i])))
+  claim range_list(0, count).sum(i => squared_gap(targets[i], center_of(shape, cells[i])))
       + total_price(prices, cells[..count])
-    <= range_list(0, count).sum(i => squared_distance(targets[i], shape.center(other[i])))
+    <= range_list(0, count).sum(i => squared_gap(targets[i], center_of(shape, other[i])))
       + total_price(prices, other[..count])
 
   if count > 0 {
