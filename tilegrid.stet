@@ -12,7 +12,7 @@ import ./src/outlines as tracing { outline_groups }
 import ./src/placements { displacement, is_placement }
 import ./src/problems { can_be_placed, check_items, check_neighbors }
 import ./src/shapes
-import ./src/swaps { rejoin_neighbors }
+import ./src/swaps { is_joining_swap, rejoin_neighbors }
 import ./src/targets as aiming { find_targets }
 
 pub type BadPicture = grids.BadPicture
@@ -99,6 +99,20 @@ pub fn arrange(
 
   claim if succeeds {
     result.cells == result.cells_before_swaps or result.cost < result.cost_before_swaps
+  }
+
+  // Swapping goes on until no item of a lost pair can move beside the other at a lower cost.
+  claim if succeeds {
+    every pair in result.lost_neighbors {
+      every other: List<Cell> {
+        if is_placement(items, grid, other)
+            and is_joining_swap(grid.shape, pair, result.cells, other) {
+          result.cost
+            <= displacement(grid.shape, result.targets, other)
+              + options.lost_pair_cost * lost_count(grid.shape, other, distinct_pairs(neighbors))
+        }
+      }
+    }
   }
 
   // Swapping never leaves more neighbors apart than it found.

@@ -40,7 +40,7 @@ pub spec fn lost_count(shape: Shape, cells: [Cell], pairs: [Pair]) -> Int {
   pairs.count(pair => are_apart(shape, cells, pair))
 }
 
-spec fn are_apart(shape: Shape, cells: [Cell], pair: Pair) -> Bool {
+pub spec fn are_apart(shape: Shape, cells: [Cell], pair: Pair) -> Bool {
   0 <= pair.0 < cells.size
     and 0 <= pair.1 < cells.size
     and not are_touching(shape, cells[pair.0], cells[pair.1])

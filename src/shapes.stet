@@ -131,6 +131,23 @@ pub fn Shape.corners(self, cell: Cell) -> List<Point> {
   List.filled_by(@side_count(), side => @corner(cell, side))
 }
 
+// Going across a cell's sides reaches all the cells that touch it, and no others.
+internal proof fn sides_lead_to_touching_cells(shape: Shape, cell: Cell, other: Cell) {
+  claim are_touching(shape, cell, other)
+    == any side in 0..shape.side_count() { shape.across(cell, side) == other }
+
+  prove shape.touches(cell, other) == are_touching(shape, cell, other)
+  prove shape.touches(cell, other)
+      == (shape.across(cell, 0) == other
+        or shape.across(cell, 1) == other
+        or shape.across(cell, 2) == other
+        or shape.across(cell, 3) == other
+        or (shape is not :square
+          and (shape.across(cell, 4) == other or shape.across(cell, 5) == other))) by {
+    cases shape
+  }
+}
+
 // These bounds take the squares out of the claim of `touches`.
 proof fn within_one_cell(x: Int, y: Int) {
   claim if x.abs() > 1000 or y.abs() > 1000 { x * x + y * y > 1_000_000 }

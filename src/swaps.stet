@@ -1,9 +1,10 @@
 // Brings separated neighbors back together, by swaps that each lower the stated cost.
 import ./costs { Costs }
+import ./geometry { are_touching }
 import ./grids { Grid }
-import ./neighbors { is_lost }
+import ./neighbors { Pair, are_apart, is_lost }
 import ./placements { Item, is_placement }
-import ./shapes { Cell }
+import ./shapes { Cell, Shape, sides_lead_to_touching_cells }
 
 // A placement that can also say who holds a cell.
 type Board { cells: List<Cell>, holders: Map<Cell, Size> }
@@ -14,11 +15,89 @@ spec fn Board.is_valid(self, items: [Item], grid: Grid) -> Bool {
     and every cell, item in @holders { item < @cells.size and @cells[item] == cell }
 }
 
+// The cells after an item moves to one, and whoever held that takes the item's old cell.
+spec fn after_swap(cells: [Cell], mover: Int, to: Cell) -> [Cell] {
+  require 0 <= mover < cells.size
+
+  moved = cells.with_item_at(mover, to)
+  if cells.find(to) is some(holder) { moved.with_item_at(holder, cells[mover]) } else { moved }
+}
+
+// One swap leads from `before` to `after`, and it puts one item of the pair beside the other.
+pub spec fn is_joining_swap(shape: Shape, pair: Pair, before: [Cell], after: [Cell]) -> Bool {
+  opaque
+
+  moves_beside(shape, pair.0, pair.1, before, after)
+    or moves_beside(shape, pair.1, pair.0, before, after)
+}
+
+spec fn moves_beside(
+  shape: Shape,
+  mover: Int,
+  partner: Int,
+  before: [Cell],
+  after: [Cell],
+) -> Bool {
+  after.size == before.size
+    and 0 <= mover < before.size
+    and 0 <= partner < before.size
+    and are_touching(shape, before[partner], after[mover])
+    and after == after_swap(before, mover, after[mover])
+}
+
+// The swap keeps the rules of placement, and lowers the cost.
+spec fn is_good_swap(
+  items: [Item],
+  grid: Grid,
+  costs: Costs,
+  cells: [Cell],
+  mover: Int,
+  to: Cell,
+) -> Bool {
+  opaque
+
+  0 <= mover < cells.size
+    and is_placement(items, grid, after_swap(cells, mover, to))
+    and costs.stated(after_swap(cells, mover, to)) < costs.stated(cells)
+}
+
+// No good swap takes the mover to a cell beside its partner.
+spec fn is_stuck(
+  items: [Item],
+  grid: Grid,
+  costs: Costs,
+  cells: [Cell],
+  mover: Int,
+  partner: Int,
+) -> Bool {
+  0 <= partner < cells.size and every to: Cell {
+    if are_touching(grid.shape, cells[partner], to) {
+      not is_good_swap(items, grid, costs, cells, mover, to)
+    }
+  }
+}
+
+// The pair touches, or else both of its items are stuck.
+spec fn is_settled(items: [Item], grid: Grid, costs: Costs, cells: [Cell], pair: Pair) -> Bool {
+  not are_apart(grid.shape, cells, pair)
+    or (is_stuck(items, grid, costs, cells, pair.0, pair.1)
+      and is_stuck(items, grid, costs, cells, pair.1, pair.0))
+}
+
 // Swaps until no lost pair can be joined at a lower cost by moving one of its items.
 pub fn rejoin_neighbors(items: [Item], grid: Grid, costs: Costs, start: [Cell]) -> List<Cell> {
   proved require is_placement(items, grid, start), costs.targets.size == items.size
   claim is_placement(items, grid, result)
   claim result == start or costs.stated(result) < costs.stated(start)
+  claim every pair in costs.pairs {
+    every other: List<Cell> {
+      if are_apart(grid.shape, result, pair)
+          and is_placement(items, grid, other)
+          and is_joining_swap(grid.shape, pair, result, other) {
+        costs.stated(result) <= costs.stated(other)
+      }
+    }
+  }
 
   var board = Board.of(start)
   loop {
@@ -39,9 +118,14 @@ fn Board.sweep(edit self, items: [Item], grid: Grid, costs: Costs) -> Bool {
   proved require @is_valid(items, grid), costs.targets.size == items.size
   claim @is_valid(items, grid)
   claim if result { costs.stated(@cells) < costs.stated(old @cells) } else { @cells == old @cells }
+  claim result or every pair in costs.pairs { is_settled(items, grid, costs, @cells, pair) }
 
   var has_swapped = false
-  for pair in costs.pairs {
+  for at, pair in costs.pairs {
+    invariant has_swapped or every done in 0..at {
+      is_settled(items, grid, costs, old @cells, costs.pairs[done])
+    }
+
     invariant if has_swapped {
       costs.stated(@cells) < costs.stated(old @cells)
     } else {
@@ -66,15 +150,30 @@ fn Board.join(
   mover: Size,
   partner: Size,
 ) -> Bool {
-  proved require @is_valid(items, grid), costs.targets.size == items.size, mover < items.size
+  proved require @is_valid(items, grid), costs.targets.size == items.size
+  proved require mover < items.size, partner < items.size
   claim @is_valid(items, grid)
   claim if result { costs.stated(@cells) < costs.stated(old @cells) } else { @cells == old @cells }
+  claim result or is_stuck(items, grid, costs, old @cells, mover, partner)
 
   for side in 0..grid.shape.side_count() {
     invariant @is_valid(items, grid), @cells == old @cells
+    invariant every done in 0..side {
+      if grid.shape.across((old @cells)[partner], done) is some(tried) {
+        not is_good_swap(items, grid, costs, old @cells, mover, tried)
+      }
+    }
 
     to = grid.shape.across(@cells[partner], side) else continue
     if @try_swap(items, grid, costs, mover, to) { return true }
+  }
+
+  prove every to: Cell {
+    if are_touching(grid.shape, @cells[partner], to) {
+      not is_good_swap(items, grid, costs, old @cells, mover, to)
+    }
+  } by {
+    sides_lead_to_touching_cells(grid.shape, @cells[partner], to)
   }
 
   false
@@ -93,14 +192,19 @@ fn Board.try_swap(
   proved require @is_valid(items, grid), costs.targets.size == items.size, mover < items.size
   claim @is_valid(items, grid)
   claim if result { costs.stated(@cells) < costs.stated(old @cells) } else { @cells == old @cells }
+  claim result == is_good_swap(items, grid, costs, old @cells, mover, to)
+  claim if result { @cells == after_swap(old @cells, mover, to) }
 
   from = @cells[mover]
   holder = @holders.get(to)
+  prove @cells.find(to) == holder
+  prove after_swap(@cells, mover, to)[mover] == to
   if items[mover].pin is not none or not grid.cells.has(to) { return false }
   if holder is some(other) and items[other].pin is not none { return false }
 
   var rise = costs.move(edit @cells, mover, to)
   if holder is some(other) { rise += costs.move(edit @cells, other, from) }
+  prove @cells == after_swap(old @cells, mover, to)
   if rise >= 0 {
     @cells[mover] = from
     if holder is some(other) { @cells[other] = to }
