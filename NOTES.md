@@ -19,6 +19,7 @@
 - At evenness 1, a far outlier doesn't squash the other items together, and items that coincide are spread too.
 - A pinned item counts in the evening like any other, so a pin never shifts another item's target. Its own displacement counts in the cost.
 - The layout depends on the order of the items and the pairs where there are ties or competing swaps, but never on the order of the grid's cells.
+- If a request has several faults, the `Problem` is about the first: too few cells, then the items in order, and then the pairs in order.
 - A lost pair is listed with its lower index first, in the order in which the pairs were first given.
 - Groups only get outlines. Nothing pulls a group's items together, unless they're given as neighbors.
 - In an outline, squares that meet only at a corner aren't joined there. So a ring may pass through such a corner twice, and two rings may share it.

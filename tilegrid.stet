@@ -10,7 +10,9 @@ import ./src/grids
 import ./src/neighbors as pairing { are_pairs_of, distinct_pairs, lost_count, lost_pairs }
 import ./src/outlines as tracing { outline_groups }
 import ./src/placements { displacement, is_placement }
-import ./src/problems { can_be_placed, check_items, check_neighbors }
+import ./src/problems {
+  can_be_placed, check_items, check_neighbors, is_first_item_problem, is_first_pair_problem,
+}
 import ./src/shapes
 import ./src/swaps { is_joining_swap, rejoin_neighbors }
 import ./src/targets as aiming { find_targets }
@@ -67,6 +69,14 @@ pub fn arrange(
   options: Options = Options {},
 ) -> Layout fails Problem {
   claim succeeds == (can_be_placed(items, grid) and are_pairs_of(items.size, neighbors))
+  claim if fails problem {
+    if can_be_placed(items, grid) {
+      is_first_pair_problem(items.size, neighbors, problem)
+    } else {
+      is_first_item_problem(items, grid, problem)
+    }
+  }
+
   claim if succeeds { is_placement(items, grid, result.cells) }
 
   // No placement has less displacement than the one that the swaps start from.

@@ -39,8 +39,41 @@ pub spec fn can_be_placed(items: [Item], grid: Grid) -> Bool {
     }
 }
 
+// The problem is true of the items. Unless it's a lack of room, it names the first one at fault.
+pub spec fn is_first_item_problem(items: [Item], grid: Grid, problem: Problem) -> Bool {
+  match problem {
+    :too_few_cells(needed, allowed) =>
+      needed == items.size and allowed == grid.cells.size and needed > allowed
+    :not_finite(item) => is_fine_before(items, grid, item)
+      and not (items[item].x.is_finite() and items[item].y.is_finite())
+    :pin_not_allowed(item) =>
+      is_fine_before(items, grid, item) and items[item].pin is some(pin) and not grid.cells.has(pin)
+    :shared_pin(first, second) => is_fine_before(items, grid, second)
+      and 0 <= first < second
+      and items[first].pin is not none
+      and items[first].pin == items[second].pin
+    :no_such_neighbor(_) | :own_neighbor(_) => false
+  }
+}
+
+spec fn is_fine_before(items: [Item], grid: Grid, item: Int) -> Bool {
+  0 <= item < items.size <= grid.cells.size and can_be_placed(items[..item], grid)
+}
+
+// The problem is true of the first pair that's at fault.
+pub spec fn is_first_pair_problem(item_count: Int, neighbors: [Pair], problem: Problem) -> Bool {
+  any at, pair in neighbors {
+    are_pairs_of(item_count, neighbors[..at]) and match problem {
+      :no_such_neighbor(item) => (item == pair.0 or item == pair.1) and not 0 <= item < item_count
+      :own_neighbor(item) => item == pair.0 and item == pair.1 and 0 <= item < item_count
+      else => false
+    }
+  }
+}
+
 pub fn check_items(items: [Item], grid: Grid) fails Problem {
   claim succeeds == can_be_placed(items, grid)
+  claim if fails problem { is_first_item_problem(items, grid, problem) }
 
   if items.size > grid.cells.size { fail :too_few_cells(items.size, grid.cells.size) }
   var pinned = Map<Cell, Int>()
@@ -60,6 +93,7 @@ pub fn check_items(items: [Item], grid: Grid) fails Problem {
 
 pub fn check_neighbors(item_count: Size, neighbors: [Pair]) fails Problem {
   claim succeeds == are_pairs_of(item_count, neighbors)
+  claim if fails problem { is_first_pair_problem(item_count, neighbors, problem) }
 
   for (a, b) in neighbors {
     if not 0 <= a < item_count { fail :no_such_neighbor(a) }
