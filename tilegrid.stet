@@ -7,7 +7,10 @@ import ./src/assignment { assign }
 import ./src/costs as pricing { Costs, savings_come_from_pairs }
 import ./src/geometry { are_touching }
 import ./src/grids
-import ./src/neighbors as pairing { are_pairs_of, distinct_pairs, lost_count, lost_pairs }
+import ./src/neighbors as pairing {
+  are_in_given_order, are_pairs_of, distinct_pairs, lost_count, lost_pairs,
+  lost_pairs_keep_their_order,
+}
 import ./src/outlines as tracing { outline_groups }
 import ./src/placements { displacement, is_placement }
 import ./src/problems {
@@ -131,7 +134,8 @@ pub fn arrange(
       <= lost_count(grid.shape, result.cells_before_swaps, distinct_pairs(neighbors))
   }
 
-  // The report has exactly the pairs that don't touch.
+  // The report has exactly the pairs that don't touch, in the order in which they were given.
+  claim if succeeds { are_in_given_order(neighbors, result.lost_neighbors) }
   claim if succeeds { result.lost_neighbors.all_distinct(pair => pair) }
   claim if succeeds {
     every pair: Pair {
@@ -152,6 +156,7 @@ pub fn arrange(
 
   // The displacement was already the least, so whatever the swaps saved came from joining pairs.
   proof savings_come_from_pairs(costs, cells_before_swaps, cells)
+  proof lost_pairs_keep_their_order(grid.shape, cells, neighbors, pairs)
   Layout {
     outlines: outline_groups(items, grid.shape, cells),
     lost_neighbors: lost_pairs(grid.shape, cells, pairs),

@@ -12,16 +12,42 @@ pub spec fn are_pairs_of(item_count: Int, pairs: [Pair]) -> Bool {
   }
 }
 
+// The pairs are in the order in which the neighbors first give them, either way around.
+pub spec fn are_in_given_order(neighbors: [Pair], pairs: [Pair]) -> Bool {
+  every later in 0..pairs.size {
+    every earlier in 0..later {
+      first_mention(neighbors, pairs[earlier]) < first_mention(neighbors, pairs[later])
+    }
+  }
+}
+
+spec fn first_mention(neighbors: [Pair], pair: Pair) -> Int {
+  neighbors.find_where(given => given == pair or given == (pair.1, pair.0)) else neighbors.size
+}
+
 // Returns each pair once, with its lower index first, in the order of their first mentions. Lists
 // of neighbors often give a pair from both sides, and that shouldn't double its cost.
 pub fn distinct_pairs(neighbors: [Pair]) -> List<Pair> {
   claim result.all_distinct(pair => pair)
+  claim are_in_given_order(neighbors, result)
   claim every pair: Pair {
     result.has(pair)
       == (pair.0 <= pair.1 and (neighbors.has(pair) or neighbors.has((pair.1, pair.0))))
   }
 
-  Set.of(neighbors.map(pair => (min(pair.0, pair.1), max(pair.0, pair.1)))).keys()
+  mentions = neighbors.map(pair => (min(pair.0, pair.1), max(pair.0, pair.1)))
+  pairs = Set.of(mentions).keys()
+  prove every pair in pairs {
+    first_mention(neighbors, pair) == (mentions.find(pair) else -1)
+  }
+
+  prove every later in 0..pairs.size {
+    every earlier in 0..later {
+      (mentions.find(pairs[earlier]) else -1) < (mentions.find(pairs[later]) else -1)
+    }
+  }
+
+  pairs
 }
 
 pub fn is_lost(shape: Shape, cells: [Cell], pair: Pair) -> Bool {
@@ -44,4 +70,14 @@ pub spec fn are_apart(shape: Shape, cells: [Cell], pair: Pair) -> Bool {
   0 <= pair.0 < cells.size
     and 0 <= pair.1 < cells.size
     and not are_touching(shape, cells[pair.0], cells[pair.1])
+}
+
+pub proof fn lost_pairs_keep_their_order(
+  shape: Shape,
+  cells: [Cell],
+  neighbors: [Pair],
+  pairs: [Pair],
+) {
+  require are_in_given_order(neighbors, pairs)
+  claim are_in_given_order(neighbors, pairs.filter(pair => are_apart(shape, cells, pair)))
 }
