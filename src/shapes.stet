@@ -1,6 +1,8 @@
 // The geometry of square and hexagonal cells. All of it is in whole units, so that costs compare
 // exactly and cells that touch have the very same corners.
-import ./geometry { are_touching, center_of, squared_gap }
+import ./geometry {
+  are_touching, center_of, covers, crossing, crossings, squared_gap, turns_around,
+}
 
 // The distance between the centers of two cells that are side by side.
 pub const cell_width = 1000
@@ -128,7 +130,17 @@ internal fn Shape.corner(self, cell: Cell, side: Side) -> Point {
 
 // Returns a cell's corners, clockwise.
 pub fn Shape.corners(self, cell: Cell) -> List<Point> {
-  List.filled_by(@side_count(), side => @corner(cell, side))
+  claim every point: Point {
+    turns_around(result, point) == Int(covers(self, cell, point))
+  }
+
+  ring = List.filled_by(@side_count(), side => @corner(cell, side))
+  prove every point: Point { turns_around(ring, point) == Int(covers(self, cell, point)) } by {
+    sides_go_around_their_cell(self, cell, point)
+    unfold crossings(ring, point) 6
+  }
+
+  ring
 }
 
 // Going across a cell's sides reaches all the cells that touch it, and no others.
@@ -144,6 +156,26 @@ internal proof fn sides_lead_to_touching_cells(shape: Shape, cell: Cell, other: 
         or shape.across(cell, 3) == other
         or (shape is not :square
           and (shape.across(cell, 4) == other or shape.across(cell, 5) == other))) by {
+    cases shape
+  }
+}
+
+internal spec fn side_crossing(shape: Shape, cell: Cell, side: Int, point: Point) -> Int {
+  opaque
+
+  if not 0 <= side < shape.side_count() { return 0 }
+  next = if side + 1 == shape.side_count() { 0 } else { side + 1 }
+  crossing(shape.corner(cell, side), shape.corner(cell, next), point)
+}
+
+internal proof fn sides_go_around_their_cell(shape: Shape, cell: Cell, point: Point) {
+  claim side_crossing(shape, cell, 0, point)
+        + side_crossing(shape, cell, 1, point)
+        + side_crossing(shape, cell, 2, point)
+        + side_crossing(shape, cell, 3, point)
+        + side_crossing(shape, cell, 4, point)
+        + side_crossing(shape, cell, 5, point)
+      == Int(covers(shape, cell, point)) by {
     cases shape
   }
 }
