@@ -1,6 +1,9 @@
 // Traces the borders of groups of cells.
+part proofs/borders
+
+import ./geometry { cells_never_overlap, covers, crossing }
 import ./placements { Item }
-import ./shapes { Cell, Point, Shape, Side }
+import ./shapes { Cell, Point, Shape, Side, side_crossing, sides_go_around_their_cell }
 
 // Each ring is the corners of a closed line, whose first point isn't repeated at its end. A ring
 // runs clockwise around a piece of the group, and counterclockwise around a hole.
@@ -22,14 +25,7 @@ pub fn outline_groups(items: [Item], shape: Shape, cells: [Cell]) -> List<Outlin
 }
 
 fn rings_around(shape: Shape, members: Set<Cell>) -> List<List<Point>> {
-  var border = List<Edge>()
-  for cell in members {
-    for side in 0..shape.side_count() {
-      edge = Edge { cell, side }
-      if member_across(shape, members, edge) is none { border.push(edge) }
-    }
-  }
-
+  border = border_of(shape, members)
   var untraced = Set.of(border), rings = List<List<Point>>()
   for start in border {
     var edge = start, ring = List<Point>()
@@ -47,6 +43,76 @@ fn rings_around(shape: Shape, members: Set<Cell>) -> List<List<Point>> {
   }
 
   rings
+}
+
+// Returns the sides that have a member on just one side of them.
+fn border_of(shape: Shape, members: Set<Cell>) -> List<Edge> {
+  claim result.all_distinct(edge => edge)
+  claim every edge: Edge { result.has(edge) == is_on_border(shape, members, edge) }
+  claim every point: Point {
+    edge_crossings(shape, result, point) == Int(any_covers(shape, members.keys(), point))
+  }
+
+  cells = members.keys()
+  var border = List<Edge>()
+  for at, cell in cells {
+    invariant border.all_distinct(edge => edge)
+    invariant every edge: Edge {
+      border.has(edge) == (cells[..at].has(edge.cell) and is_on_border(shape, members, edge))
+    }
+
+    invariant every point: Point {
+      edge_crossings(shape, border, point)
+        == cells[..at].sum(done => outer_crossings(shape, members, done, 6, point))
+    }
+
+    outer = outer_edges(shape, members, cell)
+    prove not cells[..at].has(cell)
+    prove every point: Point {
+      edge_crossings(shape, border + outer, point)
+        == cells[..at + 1].sum(done => outer_crossings(shape, members, done, 6, point))
+    }
+
+    border.extend(outer)
+  }
+
+  prove every point: Point {
+    edge_crossings(shape, border, point) == Int(any_covers(shape, cells, point))
+  } by {
+    inner_sides_cancel(shape, members, cells, point)
+  }
+
+  border
+}
+
+fn outer_edges(shape: Shape, members: Set<Cell>, cell: Cell) -> List<Edge> {
+  proved require members.has(cell)
+  claim result.all_distinct(edge => edge)
+  claim every edge: Edge {
+    result.has(edge) == (edge.cell == cell and is_on_border(shape, members, edge))
+  }
+
+  claim every point: Point {
+    edge_crossings(shape, result, point) == outer_crossings(shape, members, cell, 6, point)
+  }
+
+  var outer = List<Edge>()
+  for side in 0..shape.side_count() {
+    invariant outer.all_distinct(edge => edge)
+    invariant every edge: Edge {
+      outer.has(edge)
+        == (edge.cell == cell and edge.side < side and is_on_border(shape, members, edge))
+    }
+
+    invariant every point: Point {
+      edge_crossings(shape, outer, point) == outer_crossings(shape, members, cell, side, point)
+    }
+
+    edge = Edge { cell, side }
+    if member_across(shape, members, edge) is none { outer.push(edge) }
+  }
+
+  outer
 }
 
 fn member_across(shape: Shape, members: Set<Cell>, edge: Edge) -> Cell? {
