@@ -54,6 +54,11 @@ pub spec fn covers(shape: Shape, cell: Cell, point: Point) -> Bool {
 
 spec fn is_within(offset: Int, reach: Int) -> Bool { -reach <= offset < reach }
 
+// How many times the rings go clockwise around the point, less the times counterclockwise.
+pub spec fn winding_number(rings: [List<Point>], point: Point) -> Int {
+  rings.sum(ring => turns_around(ring, point))
+}
+
 // How many times a closed line through these corners goes clockwise around the point.
 pub spec fn turns_around(ring: [Point], point: Point) -> Int {
   if ring.size == 0 { return 0 }

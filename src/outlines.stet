@@ -1,7 +1,7 @@
 // Traces the borders of groups of cells.
-part proofs/borders
+part proofs/borders, proofs/rings
 
-import ./geometry { cells_never_overlap, covers, crossing }
+import ./geometry { cells_never_overlap, covers, crossing, crossings, turns_around, winding_number }
 import ./placements { Item }
 import ./shapes { Cell, Point, Shape, Side, side_crossing, sides_go_around_their_cell }
 
@@ -25,24 +25,75 @@ pub fn outline_groups(items: [Item], shape: Shape, cells: [Cell]) -> List<Outlin
 }
 
 fn rings_around(shape: Shape, members: Set<Cell>) -> List<List<Point>> {
-  border = border_of(shape, members)
-  var untraced = Set.of(border), rings = List<List<Point>>()
-  for start in border {
-    var edge = start, ring = List<Point>()
-    while untraced.swap_remove(edge) {
-      decreases untraced.size
-
-      next = next_edge(shape, members, edge)
-
-      // Two edges with the same side are in a straight line, and have no corner between them.
-      if next.side != edge.side { ring.push(shape.corner(next.cell, next.side)) }
-      edge = next
-    }
-
-    if not ring.is_empty() { rings.push(ring) }
+  claim every point: Point {
+    winding_number(result, point) == Int(any_covers(shape, members.keys(), point))
   }
 
+  border = border_of(shape, members)
+  var untraced = Set.of(border), rings = List<List<Point>>()
+  prove every point: Point {
+    edge_crossings(shape, untraced.keys(), point) == edge_crossings(shape, border, point)
+  } by {
+    same_edges_cross_alike(shape, untraced.keys(), border, point)
+  }
+
+  for at, start in border {
+    invariant are_whole_rings(shape, members, untraced)
+    invariant every done in 0..at { not untraced.has(border[done]) }
+    invariant every point: Point {
+      winding_number(rings, point) + edge_crossings(shape, untraced.keys(), point)
+        == edge_crossings(shape, border, point)
+    }
+
+    if untraced.has(start) { rings.push(trace_ring(shape, members, start, edit untraced)) }
+  }
+
+  prove every edge in untraced { border.has(edge) }
+  prove untraced.size == 0
   rings
+}
+
+// Follows the border from one edge until it's back there, and takes those edges out of `untraced`.
+fn trace_ring(
+  shape: Shape,
+  members: Set<Cell>,
+  start: Edge,
+  edit untraced: Set<Edge>,
+) -> List<Point> {
+  proved require are_whole_rings(shape, members, untraced), untraced.has(start)
+  claim are_whole_rings(shape, members, untraced), not untraced.has(start)
+  claim every left in untraced { (old untraced).has(left) }
+  claim every point: Point {
+    turns_around(result, point) + edge_crossings(shape, untraced.keys(), point)
+      == edge_crossings(shape, (old untraced).keys(), point)
+  }
+
+  var edge = start, ring = List<Point>()
+  while untraced.has(edge) {
+    decreases untraced.size
+    invariant is_partly_traced(shape, members, untraced, start, edge)
+    invariant every left in untraced { (old untraced).has(left) }
+    invariant runs_between(shape, ring, start, edge)
+    invariant every point: Point {
+      path_crossings(shape, start, ring, edge, point)
+          + edge_crossings(shape, untraced.keys(), point)
+        == edge_crossings(shape, (old untraced).keys(), point)
+    }
+
+    spec before = untraced
+    untraced.swap_remove(edge)
+    next = next_edge(shape, members, edge)
+    proof tracing_moves_on(shape, members, before, untraced, start, edge)
+    proof an_edge_is_taken_out(shape, before.keys(), untraced.keys(), edge)
+    proof an_edge_joins_the_path(shape, members, start, ring, edge)
+
+    // Two edges with the same side are in a straight line, and have no corner between them.
+    if next.side != edge.side { ring.push(shape.corner(next.cell, next.side)) }
+    edge = next
+  }
+
+  proof the_path_closes(shape, start, ring)
+  ring
 }
 
 // Returns the sides that have a member on just one side of them.
@@ -123,6 +174,8 @@ fn member_across(shape: Shape, members: Set<Cell>, edge: Edge) -> Cell? {
 // Returns the edge of the border that starts where this one ends. It turns about that corner only
 // through cells that share a side, so squares that meet at just a corner are separate pieces.
 fn next_edge(shape: Shape, members: Set<Cell>, edge: Edge) -> Edge {
+  claim result == successor(shape, members, edge)
+
   sides = shape.side_count()
   var next = Edge { cell: edge.cell, side: (edge.side + 1) % sides }
 
