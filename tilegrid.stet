@@ -11,7 +11,7 @@ import ./src/neighbors as pairing {
   are_in_given_order, are_pairs_of, distinct_pairs, lost_count, lost_pairs,
   lost_pairs_keep_their_order,
 }
-import ./src/outlines as tracing { outline_groups }
+import ./src/outlines as tracing { are_one_per_group, encloses_its_group, outline_groups }
 import ./src/placements { displacement, is_placement }
 import ./src/problems {
   can_be_placed, check_items, check_neighbors, is_first_item_problem, is_first_pair_problem,
@@ -143,6 +143,14 @@ pub fn arrange(
         == (pair.0 < pair.1
           and (neighbors.has(pair) or neighbors.has((pair.1, pair.0)))
           and not are_touching(grid.shape, result.cells[pair.0], result.cells[pair.1]))
+    }
+  }
+
+  // Each group has an outline, around just the cells that its items end up in.
+  claim if succeeds { are_one_per_group(items, result.outlines) }
+  claim if succeeds {
+    every outline in result.outlines {
+      encloses_its_group(items, grid.shape, result.cells, outline)
     }
   }
 

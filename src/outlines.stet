@@ -12,16 +12,90 @@ pub data Outline { group: Text, rings: List<List<Point>> }
 // One side of one cell.
 type Edge { cell: Cell, side: Side }
 
+// Each group has one outline, in the order of their first items, and there are no others.
+pub spec fn are_one_per_group(items: [Item], outlines: [Outline]) -> Bool {
+  are_the_groups(items, outlines.map(outline => outline.group))
+}
+
+spec fn are_the_groups(items: [Item], groups: [Text]) -> Bool {
+  (every item in items {
+    if item.group is some(group) { groups.has(group) }
+  })
+    and every at, group in groups {
+      first_member(items, group) < items.size and every earlier in 0..at {
+        first_member(items, groups[earlier]) < first_member(items, group)
+      }
+    }
+}
+
+spec fn first_member(items: [Item], group: Text) -> Int {
+  items.find_where(item => item.group == group) else items.size
+}
+
+// The outline goes once around each point in its group's cells, and around no other point.
+pub spec fn encloses_its_group(
+  items: [Item],
+  shape: Shape,
+  cells: [Cell],
+  outline: Outline,
+) -> Bool {
+  opaque
+
+  every point: Point {
+    winding_number(outline.rings, point) == Int(any i, item in items {
+      item.group == outline.group and i < cells.size and covers(shape, cells[i], point)
+    })
+  }
+}
+
 // Returns an outline for each group, in the order of their first items.
 pub fn outline_groups(items: [Item], shape: Shape, cells: [Cell]) -> List<Outline> {
   require cells.size == items.size
+  claim are_one_per_group(items, result)
+  claim every outline in result { encloses_its_group(items, shape, cells, outline) }
+
+  groups = cells_by_group(items, cells)
+  outlines = groups.map((group, members) => Outline { group, rings: rings_around(shape, members) })
+  prove outlines.map(outline => outline.group) == groups.keys()
+  outlines
+}
+
+fn cells_by_group(items: [Item], cells: [Cell]) -> Map<Text, Set<Cell>> {
+  require cells.size == items.size
+  claim are_the_groups(items, result.keys())
+  claim every group, members in result { are_members(items, cells, items.size, group, members) }
 
   var groups = Map<Text, Set<Cell>>()
   for i, item in items {
+    invariant every done in 0..i {
+      if items[done].group is some(group) { groups.has(group) }
+    }
+
+    invariant every at, group in groups.keys() {
+      first_member(items, group) < i and every earlier in 0..at {
+        first_member(items, groups.keys()[earlier]) < first_member(items, group)
+      }
+    }
+
+    invariant every group, members in groups { are_members(items, cells, i, group, members) }
+
     if item.group is some(group) { groups.get_or_insert(group, Set()).add(cells[i]) }
   }
 
-  groups.map((group, members) => Outline { group, rings: rings_around(shape, members) })
+  groups
+}
+
+// The members are the cells of those of the first items that are in the group.
+spec fn are_members(
+  items: [Item],
+  cells: [Cell],
+  count: Int,
+  group: Text,
+  members: Set<Cell>,
+) -> Bool {
+  count <= items.size and count <= cells.size and every cell: Cell {
+    members.has(cell) == any i in 0..count { items[i].group == group and cells[i] == cell }
+  }
 }
 
 fn rings_around(shape: Shape, members: Set<Cell>) -> List<List<Point>> {
