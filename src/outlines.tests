@@ -1,3 +1,4 @@
+import /tests/rings { twice_the_area, winding }
 import ./grids { Grid }
 import ./shapes { squared_distance }
 
@@ -19,31 +20,6 @@ test "a hole has a ring that runs the other way" {
 test "squares that meet at a corner are separate pieces" {
   expect square_rings("#.\n.#")
     == [[(1, 0), (1, 1), (0, 1), (0, 0)], [(2, 1), (2, 2), (1, 2), (1, 1)]]
-}
-
-// How many times the rings go clockwise around a point.
-fn winding(rings: [List<Point>], point: Point) -> Int {
-  var turns = 0
-  for ring in rings {
-    for at, a in ring {
-      b = ring[(at + 1) % ring.size]
-      cross = (b.x - a.x) * (point.y - a.y) - (b.y - a.y) * (point.x - a.x)
-      if a.y <= point.y < b.y and cross > 0 { turns += 1 }
-      if b.y <= point.y < a.y and cross < 0 { turns -= 1 }
-    }
-  }
-
-  turns
-}
-
-fn twice_the_area(ring: [Point]) -> Int {
-  var area = 0
-  for at, a in ring {
-    b = ring[(at + 1) % ring.size]
-    area += a.x * b.y - b.x * a.y
-  }
-
-  area
 }
 
 // The sides of hexagons are all 577 units long, to the nearest unit.

@@ -2,6 +2,7 @@
 // see, and has its own geometry.
 import random
 import tilegrid { Cell, Grid, Item, Layout, Options, Pair, Point, Shape }
+import ./rings { turns_at_every_point, twice_the_area, winding }
 
 data Request { items: List<Item>, grid: Grid, neighbors: List<Pair>, options: Options }
 
@@ -28,6 +29,10 @@ fn random_request(seed: u32, side: Size, max_items: Size) -> Request {
     evenness: [0.0, 0.3, 1.0][rng.below(3)],
     lost_pair_cost: [0, 1_000_000, 4_000_000, Int.max_value()][rng.below(4)],
   }
+
+  // One group is the commonest, so that it can surround the others.
+  groups: List<Text?> = [none, "", "west", "east", "east", "east", "east", "east"]
+  for edit item in items { item.group = groups[rng.below(groups.size)] }
 
   Request { items, grid: Grid { shape, cells: Set.of(cells) }, neighbors, options }
 }
@@ -91,6 +96,30 @@ fn Request.every_placement(self) -> List<List<Cell>> {
   placements
 }
 
+fn Request.members(self, group: Text, cells: [Cell]) -> List<Cell> {
+  var members = List<Cell>()
+  for i, item in @items {
+    if item.group == group { members.push(cells[i]) }
+  }
+
+  members
+}
+
+// How many pieces the cells make, where those that touch are in one piece.
+fn Request.piece_count(self, cells: [Cell]) -> Int {
+  var pieces = List<List<Cell>>()
+  for cell in cells {
+    var joined: List<Cell> = [cell], apart = List<List<Cell>>()
+    for piece in pieces {
+      if piece.any(other => @touch(cell, other)) { joined.extend(piece) } else { apart.push(piece) }
+    }
+
+    pieces = apart + [joined]
+  }
+
+  pieces.size
+}
+
 test "no placement has less displacement than the one before the swaps" (seed: u32) {
   request = random_request(seed, 3, 5)
   layout = request.layout()
@@ -108,6 +137,40 @@ test "the cells, the report and the costs are as the spec says" (seed: u32) {
   expect layout.cost == request.cost(layout.targets, layout.cells)
   expect layout.cost_before_swaps == request.cost(layout.targets, layout.cells_before_swaps)
   expect layout.cost <= layout.cost_before_swaps
+}
+
+test "lost pairs are listed in the order in which they were first given" (seed: u32) {
+  request = random_request(seed, 6, 36)
+  layout = request.layout()
+  var lost = List<Pair>()
+  for (a, b) in request.neighbors {
+    if not request.touch(layout.cells[a], layout.cells[b]) {
+      lost.push_unique((min(a, b), max(a, b)))
+    }
+  }
+
+  expect layout.lost_neighbors == lost
+}
+
+test "each group has an outline around its cells, with a clockwise ring for each piece" (
+  seed: u32,
+) {
+  request = random_request(seed, 6, 36)
+  layout = request.layout()
+  var groups = List<Text>()
+  for group in request.items.filter_map(item => item.group) { groups.push_unique(group) }
+  expect layout.outlines.map(outline => outline.group) == groups
+
+  for outline in layout.outlines {
+    members = request.members(outline.group, layout.cells)
+    for cell in Grid.rectangle(request.grid.shape, 7, 7).cells {
+      (x, y) = request.center(cell)
+      expect winding(outline.rings, Point { x, y }) == Int(members.has(cell))
+    }
+
+    expect outline.rings.count(ring => twice_the_area(ring) > 0) == request.piece_count(members)
+    expect outline.rings.all(ring => ring.size >= 4 and turns_at_every_point(ring))
+  }
 }
 
 test "no swap is left that would join a lost pair at a lower cost" (seed: u32) {
