@@ -82,6 +82,12 @@ pub fn arrange(
 
   claim if succeeds { is_placement(items, grid, result.cells) }
 
+  // Each item has a target, which the claims of `find_targets` tie to its position.
+  claim if succeeds { result.targets.size == items.size }
+  claim if succeeds {
+    result.targets == find_targets(items, grid, options.y_axis, options.evenness)
+  }
+
   // No placement has less displacement than the one that the swaps start from.
   claim if succeeds { is_placement(items, grid, result.cells_before_swaps) }
   claim if succeeds {

@@ -1,7 +1,8 @@
 // Works out each item's target, which is the point of the grid where it would ideally be.
 import vectors { vec2 }
-import ./bounds { Bounds, place_of }
+import ./bounds { Bounds, Place, are_finite, place_of }
 import ./evening { even_out }
+import ./geometry { center_of }
 import ./grids { Grid }
 import ./placements { Item }
 import ./shapes { Point }
@@ -12,21 +13,73 @@ pub type YAxis = down | up
 // At 0 the scatter is only stretched over the grid, and at 1 it's spread evenly over its cells.
 pub type Evenness = F64 where 0.0 <= it <= 1.0
 
+spec fn positions_of(items: [Item], y_axis: YAxis) -> [Place] {
+  items.map(item => vec2(item.x, if y_axis is :down { item.y } else { -item.y }))
+}
+
+spec fn centers_of(grid: Grid) -> [Place] {
+  grid.cells.keys()
+    .map(cell => vec2(F64(center_of(grid.shape, cell).x), F64(center_of(grid.shape, cell).y)))
+}
+
 // Pins play no part, so pinning one item never shifts the target of another.
 pub fn find_targets(items: [Item], grid: Grid, y_axis: YAxis, evenness: Evenness) -> List<Point> {
   require items.size <= grid.cells.size
   proved require every item in items { item.x.is_finite() and item.y.is_finite() }
   claim result.size == items.size
+  claim items.is_empty() or result == aim(positions_of(items, y_axis), centers_of(grid), evenness)
 
   if items.is_empty() { return [] }
   positions = items.map(item => vec2(item.x, if y_axis is :up { -item.y } else { item.y }))
   centers = grid.cells.keys().map(cell => place_of(grid.shape.center(cell)))
+  prove identical(positions, positions_of(items, y_axis)), identical(centers, centers_of(grid))
+  aim(positions, centers, evenness)
+}
+
+fn aim(positions: [Place], centers: [Place], evenness: Evenness) -> List<Point> {
+  require 0 < positions.size <= centers.size
+  proved require every center in centers { 0.0 <= center.x <= 1e9 and 0.0 <= center.y <= 1e9 }
+  claim result.size == positions.size
+
+  // A target is `evenness` of the way from the stretched position to the evened one.
+  spec bounds = Bounds.of(centers)
+  spec scatter = Bounds.of(positions)
+  claim if evenness == 0.0 {
+    every i, position in positions {
+      bounds.rounds_to(bounds.counterpart(scatter, position), result[i])
+    }
+  }
+
+  claim if evenness != 0.0 {
+    are_between(bounds, scatter, positions, even_out(positions, centers), evenness, result)
+  }
+
   room = Bounds.of(centers)
+  prove are_finite(centers)
+  prove room.is_on_a_grid()
   stretched = room.stretch(positions)
   if evenness == 0.0 { return stretched.map(place => room.nearest_point(place)) }
 
   evened = even_out(positions, centers)
-  List.filled_by(items.size, i => {
+  List.filled_by(positions.size, i => {
     room.nearest_point(stretched[i].scale(1.0 - evenness) + evened[i].scale(evenness))
   })
+}
+
+spec fn are_between(
+  room: Bounds,
+  scatter: Bounds,
+  positions: [Place],
+  evened: [Place],
+  evenness: F64,
+  targets: [Point],
+) -> Bool {
+  evened.size == positions.size
+    and targets.size == positions.size
+    and every i, position in positions {
+      room.rounds_to(
+        room.counterpart(scatter, position).scale(1.0 - evenness) + evened[i].scale(evenness),
+        targets[i],
+      )
+    }
 }
