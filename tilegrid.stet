@@ -4,6 +4,7 @@
 pub module
 
 import ./src/assignment { assign }
+import ./src/bounds { have_finite_gaps, keep_their_order }
 import ./src/costs as pricing { Costs, savings_come_from_pairs }
 import ./src/geometry { are_touching }
 import ./src/grids
@@ -18,7 +19,7 @@ import ./src/problems {
 }
 import ./src/shapes
 import ./src/swaps { is_joining_swap, rejoin_neighbors }
-import ./src/targets as aiming { find_targets }
+import ./src/targets as aiming { find_targets, positions_of }
 
 pub type BadPicture = grids.BadPicture
 pub type Cell = shapes.Cell
@@ -86,6 +87,12 @@ pub fn arrange(
   claim if succeeds { result.targets.size == items.size }
   claim if succeeds {
     result.targets == find_targets(items, grid, options.y_axis, options.evenness)
+  }
+
+  // Without evening, no two targets are the wrong way around.
+  spec positions = positions_of(items, options.y_axis)
+  claim if succeeds and options.evenness == 0.0 and have_finite_gaps(positions) {
+    keep_their_order(positions, result.targets)
   }
 
   // No placement has less displacement than the one that the swaps start from.

@@ -1,4 +1,6 @@
 // Places, which unlike Points needn't be whole, and the rectangles that they're fitted into.
+part proofs/bounds
+
 import vectors { Vec2, vec2 }
 import ./shapes { Point }
 
@@ -38,16 +40,34 @@ spec fn part_of_the_way(value: F64, from: F64, to: F64) -> F64 {
 pub spec fn Bounds.rounds_to(self, place: Place, point: Point) -> Bool {
   opaque
 
-  (F64(point.x) - place.x.clamp(@low.x, @high.x)).abs() <= 0.501
-    and (F64(point.y) - place.y.clamp(@low.y, @high.y)).abs() <= 0.501
+  rounded(place.x, @low.x, @high.x) == point.x and rounded(place.y, @low.y, @high.y) == point.y
 }
 
+spec fn rounded(value: F64, low: F64, high: F64) -> Int? { value.clamp(low, high).round().to_int() }
+
+// No grid reaches this far, so there's plenty of room for arithmetic.
 pub spec fn Bounds.is_on_a_grid(self) -> Bool {
   0.0 <= @low.x <= @high.x <= 1e9 and 0.0 <= @low.y <= @high.y <= 1e9
 }
 
 pub spec fn are_finite(places: [Place]) -> Bool {
   every place in places { place.x.is_finite() and place.y.is_finite() }
+}
+
+// No gap between the places is too large for a float.
+pub spec fn have_finite_gaps(places: [Place]) -> Bool {
+  every a in places {
+    every b in places { (a.x - b.x).is_finite() and (a.y - b.y).is_finite() }
+  }
+}
+
+// On neither axis are two of the points in the opposite order from their places.
+pub spec fn keep_their_order(places: [Place], points: [Point]) -> Bool {
+  points.size == places.size and every i, a in places {
+    every j, b in places {
+      (a.x > b.x or points[i].x <= points[j].x) and (a.y > b.y or points[i].y <= points[j].y)
+    }
+  }
 }
 
 pub fn place_of(point: Point) -> Place { vec2(F64(point.x), F64(point.y)) }
@@ -93,14 +113,9 @@ fn fraction(value: F64, low: F64, high: F64) -> F64 {
 fn Bounds.place_at(self, fractions: Place) -> Place { @low + (@high - @low) * fractions }
 
 pub fn Bounds.nearest_point(self, place: Place) -> Point {
-  claim if @is_on_a_grid() { @rounds_to(place, result) }
+  claim @rounds_to(place, result)
 
   Point { x: whole(place.x.clamp(@low.x, @high.x)), y: whole(place.y.clamp(@low.y, @high.y)) }
 }
 
-fn whole(value: F64) -> Int {
-  claim not value.is_nan()
-  claim if 0.0 <= value <= 1e9 { (F64(result) - value).abs() <= 0.501 }
-
-  value.round().to_int() else panic("a target is finite")
-}
+fn whole(value: F64) -> Int { value.round().to_int() else panic("a target is finite") }

@@ -1,6 +1,8 @@
 // Works out each item's target, which is the point of the grid where it would ideally be.
 import vectors { vec2 }
-import ./bounds { Bounds, Place, are_finite, place_of }
+import ./bounds {
+  Bounds, Place, are_finite, have_finite_gaps, keep_their_order, place_of, stretching_keeps_order,
+}
 import ./evening { even_out }
 import ./geometry { center_of }
 import ./grids { Grid }
@@ -13,7 +15,7 @@ pub type YAxis = down | up
 // At 0 the scatter is only stretched over the grid, and at 1 it's spread evenly over its cells.
 pub type Evenness = F64 where 0.0 <= it <= 1.0
 
-spec fn positions_of(items: [Item], y_axis: YAxis) -> [Place] {
+pub spec fn positions_of(items: [Item], y_axis: YAxis) -> [Place] {
   items.map(item => vec2(item.x, if y_axis is :down { item.y } else { -item.y }))
 }
 
@@ -28,6 +30,9 @@ pub fn find_targets(items: [Item], grid: Grid, y_axis: YAxis, evenness: Evenness
   proved require every item in items { item.x.is_finite() and item.y.is_finite() }
   claim result.size == items.size
   claim items.is_empty() or result == aim(positions_of(items, y_axis), centers_of(grid), evenness)
+  claim if evenness == 0.0 and have_finite_gaps(positions_of(items, y_axis)) {
+    keep_their_order(positions_of(items, y_axis), result)
+  }
 
   if items.is_empty() { return [] }
   positions = items.map(item => vec2(item.x, if y_axis is :up { -item.y } else { item.y }))
@@ -38,6 +43,7 @@ pub fn find_targets(items: [Item], grid: Grid, y_axis: YAxis, evenness: Evenness
 
 fn aim(positions: [Place], centers: [Place], evenness: Evenness) -> List<Point> {
   require 0 < positions.size <= centers.size
+  proved require are_finite(positions)
   proved require every center in centers { 0.0 <= center.x <= 1e9 and 0.0 <= center.y <= 1e9 }
   claim result.size == positions.size
 
@@ -54,11 +60,20 @@ fn aim(positions: [Place], centers: [Place], evenness: Evenness) -> List<Point> 
     are_between(bounds, scatter, positions, even_out(positions, centers), evenness, result)
   }
 
+  claim if evenness == 0.0 and have_finite_gaps(positions) { keep_their_order(positions, result) }
+
   room = Bounds.of(centers)
   prove are_finite(centers)
   prove room.is_on_a_grid()
   stretched = room.stretch(positions)
-  if evenness == 0.0 { return stretched.map(place => room.nearest_point(place)) }
+  if evenness == 0.0 {
+    targets = stretched.map(place => room.nearest_point(place))
+    prove if have_finite_gaps(positions) { keep_their_order(positions, targets) } by {
+      stretching_keeps_order(room, scatter, positions, targets)
+    }
+
+    return targets
+  }
 
   evened = even_out(positions, centers)
   List.filled_by(positions.size, i => {
