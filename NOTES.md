@@ -2,6 +2,7 @@
 
 ## Open questions
 - **Should evenness 0 keep directions beside a far outlier?** Close items are meant to keep their directions at every evenness, but evenness 0 is also meant to keep its targets, which are the stretched positions in whole units. Where stretching brings items within a thousandth of a cell, the two clash. The targets win here, so those items can come out either way around.
+- **Is 4% far close enough to "nearly all" in rule 8, for three clusters?** README.md used to promise 2% for any few clusters that are spread around the sheet. Three in a triangle go over that on about one sheet in 13, reaching 3.7%, and can do so even at evenness 0, where the stretched targets and rule 4 decide the cells. So it now allows them 4%, and keeps 2% for a cluster in each quarter and for no clusters.
 
 ## Rules that must always hold
 1. Every item gets exactly one cell, and it's one that the grid allows.

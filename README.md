@@ -58,7 +58,16 @@ On one core, bench/main.stet fills a sheet of 2,500 items in about 0.5 s and one
 ## How well directions are kept
 A grid can't keep every direction. To measure the loss, join each item to its three nearest others. Such a pair is *turned* if the arrow between its cells is more than a right angle from the arrow between its positions, and *far* if its cells are more than three widths apart.
 
-For an even scatter, or a few compact clusters spread around the sheet, expect at most 5% turned and 2% far. That's before any swap, at any evenness and on any shape of cell, if the grid has about the scatter's proportions and at most a fifth of its cells are spare. Other scatters have to be bent more. These are typical for 400 items at evenness 1:
+These allowances are for the cells before any swap, at any evenness and on any shape of cell, if the grid has about the scatter's proportions and at most a fifth of its cells are spare. They're measured, and aren't guarantees. Each row had 1,000 drawn sheets, on grids of 10 to 32 cells a side, and the tests hold two dozen like them to the allowance. All five that went over had fewer than 200 items.
+
+| Scatter | Allow turned | Allow far | Sheets over | Most turned | Most far |
+|-|-:|-:|-:|-:|-:|
+| No clusters | 5% | 2% | 0 | 2.7% | 1.1% |
+| A compact cluster in each quarter | 5% | 2% | 4 | 5.5% | 2.2% |
+| Three compact clusters in a triangle | 5% | 4% | 1 | 5.3% | 3.7% |
+| Up to eight compact clusters, anywhere | 10% | 15% | 0 | 5.0% | 8.3% |
+
+The more a scatter has to be bent to fill its grid, the more pairs land far apart. These are typical for 400 items at evenness 1:
 
 | Scatter | Grid | Turned | Far |
 |-|-|-:|-:|

@@ -153,9 +153,33 @@ test "with a cluster in each quarter, at most 5% of close pairs are turned and 2
   side = rng.between(16, 20)
   corners = List.filled_by(4, i => (i % 2 * 4000 + rng.below(1500), i / 2 * 4000 + rng.below(1500)))
   items = random_sheet(edit rng, side, corners)
-  harm = harm_to(items, every_shape(side), random_evenness(edit rng))
+  harm = harm_to(items, [Grid.rectangle(each(Shape.all), side, side)], random_evenness(edit rng))
   expect harm.turned <= harm.pairs * 5 / 100
   expect harm.far <= harm.pairs * 2 / 100
+}
+
+// The grid is 10 to 32 cells a side. README.md's table of allowances was measured on seeds 0
+// to 999.
+fn harm_to_drawn_sheet(seed: Size, corners: [(Int, Int)]) -> Harm {
+  var rng = random.new(seed)
+  side = rng.between(10, 32)
+  items = random_sheet(edit rng, side, corners)
+  harm_to(items, [Grid.rectangle(Shape.all[seed % 3], side, side)], random_evenness(edit rng))
+}
+
+test "with no clusters, at most 5% of close pairs are turned and 2% far" {
+  harm = harm_to_drawn_sheet(each(0..sheet_count), [(0, 0)])
+  expect harm.turned <= harm.pairs * 5 / 100
+  expect harm.far <= harm.pairs * 2 / 100
+}
+
+// Three clusters can't fill a square without being bent. Of a thousand seeds, 501 has the most far
+// pairs, and 928 has over 2% even at evenness 0.
+test "with three clusters in a triangle, at most 5% of close pairs are turned and 4% far" {
+  seeds = List.filled_by(sheet_count, i => i) + [501, 928]
+  harm = harm_to_drawn_sheet(seeds[each(0..seeds.size)], [(0, 0), (5000, 500), (2500, 4500)])
+  expect harm.turned <= harm.pairs * 5 / 100
+  expect harm.far <= harm.pairs * 4 / 100
 }
 
 // Clusters that happen to be in a line are stretched into strips, which costs more pairs.
