@@ -186,6 +186,88 @@ test "no swap is left that would join a lost pair at a lower cost" (seed: u32) {
   }
 }
 
+// Whether a target is as far along the centers as its value is along the values, to the nearest
+// unit.
+fn is_stretched(target: Int, centers: [Int], value: Int, values: [Int]) -> Bool {
+  (marks, order) = (centers.sorted(), values.sorted())
+  (room, width) = (marks[marks.size - 1] - marks[0], order[order.size - 1] - order[0])
+  (part, whole) = if width == 0 { (1, 2) } else { (value - order[0], width) }
+  2 * ((target - marks[0]) * whole - room * part).abs() <= whole
+}
+
+fn Request.targets_at(self, evenness: F64) -> List<Point> {
+  Request { ..self, options: Options { ..@options, evenness } }.layout().targets
+}
+
+test "at evenness 0, the targets are the positions stretched over the grid" (seed: u32) {
+  request = random_request(seed, 6, 36)
+  centers = request.grid.cells.map(cell => request.center(cell))
+  down = if request.options.y_axis is :down { 1 } else { -1 }
+  xs = request.items.map(item => item.x.to_int() else panic("positions are small"))
+  ys = request.items.map(item => down * (item.y.to_int() else panic("positions are small")))
+  for i, target in request.targets_at(0.0) {
+    expect is_stretched(target.x, centers.map(center => center.0), xs[i], xs)
+    expect is_stretched(target.y, centers.map(center => center.1), ys[i], ys)
+  }
+}
+
+// An evened position can lie a little outside the grid, and its target is then on the edge.
+test "evenness takes a target that part of the way to its evened position" (seed: u32) {
+  request = random_request(seed, 6, 36)
+  centers = request.grid.cells.map(cell => request.center(cell))
+  (from, to) = (request.targets_at(0.0), request.targets_at(1.0))
+  for i, target in request.targets_at(0.25) {
+    if centers.any(at => at.0 < to[i].x) and centers.any(at => at.0 > to[i].x) {
+      expect (4 * target.x - 3 * from[i].x - to[i].x).abs() <= 4
+    }
+
+    if centers.any(at => at.1 < to[i].y) and centers.any(at => at.1 > to[i].y) {
+      expect (4 * target.y - 3 * from[i].y - to[i].y).abs() <= 4
+    }
+  }
+}
+
+test "pins, groups and neighbors never shift a target" (seed: u32) {
+  request = random_request(seed, 6, 36)
+  items = request.items.map(item => Item { x: item.x, y: item.y })
+  expect Request { ..request, items, neighbors: [] }.layout().targets == request.layout().targets
+}
+
+test "groups change nothing but the outlines" (seed: u32) {
+  request = random_request(seed, 6, 36)
+  items = request.items.map(item => Item { ..item, group: none })
+  expect Request { ..request, items }.layout() == Layout { ..request.layout(), outlines: [] }
+}
+
+// These scales and shifts are exact in floats, so even ties come out the same.
+test "an axis's units, its origin and which way y grows make no difference" (seed: u32) {
+  request = random_request(seed, 6, 36)
+  items =
+    request.items.map(item => Item { ..item, x: item.x * 1024.0 - 3000.0, y: 7.0 - item.y / 64.0 })
+  options = Options {
+    ..request.options,
+    y_axis: if request.options.y_axis is :up { :down } else { :up },
+  }
+
+  expect Request { ..request, items, options }.layout() == request.layout()
+}
+
+test "at evenness 1, items fill a single row or column in the order of their positions" (
+  seed: u32,
+  is_row: Bool,
+) {
+  var rng = random.new(seed), ranks = List.filled_by(rng.between(1, 40), i => i)
+  rng.shuffle(edit ranks)
+  items = ranks.map(rank => {
+    (along, aside) = (1.5.powi(rank), rng.float())
+    if is_row { Item { x: along, y: aside } } else { Item { x: aside, y: along } }
+  })
+
+  (columns, rows) = if is_row { (items.size, 1) } else { (1, items.size) }
+  cells = tilegrid.arrange(items, Grid.rectangle(:square, columns, rows)).cells
+  expect cells.map(cell => cell.column + cell.row) == ranks
+}
+
 test "the order of a grid's cells makes no difference" (seed: u32) {
   request = random_request(seed, 5, 25)
   grid = Grid { shape: request.grid.shape, cells: Set.of(request.grid.cells.keys().reversed()) }
