@@ -19,6 +19,11 @@ pub BadPicture is Shown {
 }
 
 pub fn Grid.rectangle(shape: Shape, columns: Span, rows: Span) -> Grid {
+  claim result.shape == shape
+  claim every cell: Cell {
+    result.cells.has(cell) == (cell.column < columns and cell.row < rows)
+  }
+
   var cells = Set<Cell>()
   for row in 0..rows {
     for column in 0..columns { cells.add(Cell { column, row }) }
@@ -30,9 +35,25 @@ pub fn Grid.rectangle(shape: Shape, columns: Span, rows: Span) -> Grid {
 // Reads a picture with a line for each row and a character for each column. A '#' is an allowed
 // cell, and a '.' or a space is a gap. Don't indent the odd rows of hexagons.
 pub fn Grid.from_picture(shape: Shape, picture: Str) -> Grid fails BadPicture {
+  spec lines = picture.lines()
+  claim if succeeds { result.shape == shape }
+  claim if succeeds {
+    every cell: Cell { result.cells.has(cell) == is_marked(lines, cell) }
+  }
+
   var cells = Set<Cell>()
   for line_index, line in picture.lines() {
+    invariant every cell: Cell {
+      cells.has(cell) == (cell.row < line_index and is_marked(lines, cell))
+    }
+
     for mark_index, mark in line.bytes {
+      invariant every cell: Cell {
+        cells.has(cell)
+          == ((cell.row < line_index or (cell.row == line_index and cell.column < mark_index))
+            and is_marked(lines, cell))
+      }
+
       if mark is '.' | ' ' { continue }
       column = Coordinate.of(mark_index) else fail :too_large
       row = Coordinate.of(line_index) else fail :too_large
@@ -42,6 +63,12 @@ pub fn Grid.from_picture(shape: Shape, picture: Str) -> Grid fails BadPicture {
   }
 
   Grid { shape, cells }
+}
+
+spec fn is_marked(lines: [Str], cell: Cell) -> Bool {
+  cell.row < lines.size
+    and cell.column < lines[cell.row].size
+    and lines[cell.row][cell.column] == '#'
 }
 
 // Returns the bottom right corner of a drawing that holds every cell.

@@ -21,6 +21,12 @@ test "the extent reaches the farthest corners" {
   expect Grid.rectangle(:hex_columns, 2, 3).extent() == Point { x: 2020, y: 3500 }
 }
 
+test "any grid's extent is that of its corners" (grid: Grid) {
+  corners = grid.cells.keys().flat_map(cell => grid.shape.corners(cell))
+  expect grid.extent().x == (corners.map(corner => corner.x).max() else 0)
+  expect grid.extent().y == (corners.map(corner => corner.y).max() else 0)
+}
+
 test "a bad picture says where it's wrong" {
   expect "{BadPicture.unknown_mark(Cell { column: 4, row: 1 })}".starts_with("column 4 of row 1 ")
 }
