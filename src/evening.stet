@@ -20,6 +20,11 @@ const direction_count = fan_count * fan_size
 // More rounds, or longer moves, gain little evenness and start to shuffle neighbors.
 const round_count = 32
 
+// Spots count as a line if they're spread less than this much as broadly as the cells are. Breaking
+// up a line of only a few would just turn it.
+const least_breadth = 0.7
+const longest_kept_line = 4
+
 // How far smoothing may move a place, as a part of the distance between spots. On a full grid it
 // stays inside its cell. The spots of a grid with spare cells are rougher, and need more.
 const reach_from_center = 0.49
@@ -42,9 +47,13 @@ pub fn even_out(places: [Place], centers: [Place]) -> List<Place> {
   guides = List.filled_by(places.size, i => ranked[i].mix(stretched[i], 0.5))
   untangle(edit spots, guides, room)
 
-  spacing = F64(cell_width) * (F64(centers.size) / F64(places.size)).sqrt()
   reach = if is_full { reach_from_center } else { reach_from_spot }
-  smooth(ranked, spots, reach * spacing)
+  smooth(ranked, spots, reach * spacing(places.size, centers.size))
+}
+
+// How far apart evenly spread spots are.
+fn spacing(spot_count: Size, cell_count: Size) -> F64 {
+  F64(cell_width) * (F64(cell_count) / F64(spot_count)).sqrt()
 }
 
 // Replaces each coordinate with its rank along its axis.
@@ -72,9 +81,14 @@ fn find_spots(places: [Place], centers: [Place]) -> List<Place> {
   xs = by_rank(places.map(place => place.x), shares(centers, vec2(1.0, 0.0), places.size))
   ys = by_rank(places.map(place => place.y), shares(centers, vec2(0.0, 1.0), places.size))
   var evened = List.filled_by(places.size, i => vec2(xs[i], ys[i]))
+  run_rounds(edit evened, centers)
+  if break_up_line(edit evened, centers) { run_rounds(edit evened, centers) }
+  evened
+}
 
+fn run_rounds(edit evened: List<Place>, centers: [Place]) {
   directions = List.filled_by(direction_count, direction_at)
-  goals = directions.map(direction => shares(centers, direction, places.size))
+  goals = directions.map(direction => shares(centers, direction, evened.size))
   for round in 0..round_count {
     var moves = List.filled(evened.size, vec2(0.0, 0.0))
     for at in round % fan_count..direction_count by fan_count {
@@ -88,15 +102,47 @@ fn find_spots(places: [Place], centers: [Place]) -> List<Place> {
     // On average, a direction sees half of the move that's needed.
     for i, edit place in evened { place += moves[i].scale(2.0 / F64(fan_size)) }
   }
+}
 
-  evened
+// The rounds can leave spots in a line, since every direction sees those in the same order, and
+// their pulls to either side cancel. If so, and the grid is wide enough for two lines, this deals
+// the spots to its two sides in turn, and returns true.
+fn break_up_line(edit spots: List<Place>, centers: [Place]) -> Bool {
+  if spots.size <= longest_kept_line { return false }
+  along = long_axis(spots)
+  across = vec2(-along.y, along.x)
+  (halves, goals) = (shares(spots, across, 2), shares(centers, across, 2))
+  (gap, even_gap) = (halves[1] - halves[0], goals[1] - goals[0])
+  if gap >= even_gap * least_breadth or even_gap < spacing(spots.size, centers.size) {
+    return false
+  }
+
+  for rank, i in ranking(spots.map(spot => spot.dot(along))) {
+    spots[i] += across.scale(goals[rank % 2] - spots[i].dot(across))
+  }
+
+  true
+}
+
+// Returns the direction in which the places are spread the most.
+fn long_axis(places: [Place]) -> Place {
+  middle = middle_of(places)
+  offsets = places.map(place => place - middle)
+  slant = offsets.sum(offset => 2.0 * offset.x * offset.y)
+  angle = slant.atan2(offsets.sum(offset => offset.x * offset.x - offset.y * offset.y)) / 2.0
+  vec2(angle.cos(), angle.sin())
+}
+
+fn middle_of(places: [Place]) -> Place {
+  var middle = vec2(0.0, 0.0)
+  for place in places { middle += place.scale(1.0 / F64(places.size)) }
+  middle
 }
 
 // Takes out the part of the moves that would turn the whole scatter about its middle. Each fan is a
 // little past the last one, and would otherwise drag a small scatter around with it.
 fn cancel_spin(places: [Place], edit moves: List<Place>) {
-  var middle = vec2(0.0, 0.0)
-  for place in places { middle += place.scale(1.0 / F64(places.size)) }
+  middle = middle_of(places)
 
   // How each place would move if the scatter turned. None does if they're all at the middle.
   tangents = places.map(place => vec2(middle.y - place.y, place.x - middle.x))

@@ -188,7 +188,7 @@ test "with clusters anywhere, at most 10% of close pairs are turned and 15% far"
   side = rng.between(12, 18)
   corners = List.filled_by(rng.between(1, 8), _ => (rng.below(6000), rng.below(6000)))
   items = random_sheet(edit rng, side, corners)
-  harm = harm_to(items, every_shape(side), random_evenness(edit rng))
+  harm = harm_to(items, [Grid.rectangle(each(Shape.all), side, side)], random_evenness(edit rng))
   expect harm.turned <= harm.pairs * 10 / 100
   expect harm.far <= harm.pairs * 15 / 100
 }
@@ -221,6 +221,13 @@ test "a far outlier doesn't shuffle the other items" {
   harm = harm_to(items, every_shape(each(20, 22)), each(1.0, 0.5))
   expect harm.turned <= harm.pairs * 5 / 100
   expect harm.far <= harm.pairs * 2 / 100
+}
+
+test "at evenness 1, it makes no difference how far off an outlier is" {
+  items = sheet(each(99, 80), four_clusters)
+  grid = Grid.rectangle(each(Shape.all), 10, 10)
+  expect tilegrid.arrange(items + [Item { x: 1e300, y: -1e9 }], grid)
+    == tilegrid.arrange(items + [Item { x: 6001.0, y: -1.0 }], grid)
 }
 
 type Huddle = clusters | line | points

@@ -321,3 +321,21 @@ test "any finite positions can be arranged" (
     expect tilegrid.arrange(items, grid, options: options) fails :not_finite(_)
   }
 }
+
+// The cells can be anywhere up to the largest coordinates, with any gaps between them.
+test "any grid can be filled" (grid: Grid, options: Options, seed: u32) {
+  var rng = random.new(seed)
+  values = [0.0, -0.0, 1.0, F64.from_bits(1), 1e-300, 1e300, F64.max_value(), -F64.max_value()]
+  count = rng.between(grid.cells.size / 2, grid.cells.size)
+  items = List.filled_by(count, _ => Item {
+    x: values[rng.below(values.size)],
+    y: values[rng.below(values.size)],
+    group: "all",
+  })
+
+  neighbors = List.filled_by(count / 2, i => (i, count - 1 - i))
+  request = Request { items, grid, neighbors, options }
+  layout = request.layout()
+  expect layout.cells.size == count and request.allows(layout.cells)
+  expect layout.lost_neighbors == request.lost(layout.cells)
+}

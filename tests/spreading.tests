@@ -1,0 +1,93 @@
+// Checks that evenness 1 spreads the items over the whole grid, from what a caller can see.
+import random
+import tilegrid { Cell, Grid, Item, Shape }
+
+type Form = full | notched | hollow | islands
+type Scatter = even | bell | clusters | points
+
+fn grid_of(form: Form, shape: Shape, side: Size) -> Grid {
+  cells = Grid.rectangle(shape, side, side).cells.filter(cell => {
+    thirds = (cell.column * 3 / side, cell.row * 3 / side)
+    match form {
+      :full => true
+      :notched => thirds.0 == 0 or thirds.1 == 2
+      :hollow => thirds != (1, 1)
+      :islands => thirds.0 != 1
+    }
+  })
+
+  Grid { shape, cells }
+}
+
+fn items_of(edit rng: random.Rng, scatter: Scatter, count: Size) -> List<Item> {
+  hubs = List.filled_by(rng.between(1, 6), _ => (rng.float() * 9.0, rng.float() * 9.0))
+  List.filled_by(count, i => {
+    (x, y) = hubs[i % hubs.size]
+    match scatter {
+      :even => Item { x: rng.float(), y: rng.float() }
+      :bell => Item { x: rng.normal(), y: rng.normal() }
+      :clusters => Item { x: x + rng.float(), y: y + rng.float() }
+      :points => Item { x, y }
+    }
+  })
+}
+
+// What part of the cells is in each ninth of a grid.
+fn ninths(cells: [Cell], side: Size) -> List<F64> {
+  var parts = List.filled(9, 0.0)
+  for cell in cells {
+    parts[cell.row * 3 / side * 3 + cell.column * 3 / side] += 1.0 / F64(cells.size)
+  }
+
+  parts
+}
+
+// Counting by quarters wouldn't notice items that huddle in the middle. A ninth's share can be only
+// 11 items, and over 3,840 sheets it got from 44% to 149% of that share.
+test "each ninth of a roomy grid gets from a third to five thirds of its share" (
+  seed: u32,
+  shape: Shape,
+  form: Form,
+  scatter: Scatter,
+) {
+  var rng = random.new(seed)
+  side = 3 * rng.between(6, 10)
+  grid = grid_of(form, shape, side)
+  count = rng.between(100, 180)
+  parts = ninths(tilegrid.arrange(items_of(edit rng, scatter, count), grid).cells, side)
+  for at, share in ninths(grid.cells.keys(), side) {
+    expect share <= 3.0 * parts[at] <= 5.0 * share
+  }
+}
+
+test "even a few items reach every third of a roomy grid, across and down" (
+  seed: u32,
+  shape: Shape,
+  scatter: Scatter,
+) {
+  var rng = random.new(seed)
+  side = 3 * rng.between(2, 8)
+  count = rng.between(12, 30)
+  cells = tilegrid.arrange(items_of(edit rng, scatter, count), grid_of(:full, shape, side)).cells
+  for third in 0..3 {
+    expect cells.any(cell => cell.column * 3 / side == third)
+    expect cells.any(cell => cell.row * 3 / side == third)
+  }
+}
+
+// The test above found 19 items at one point, which stayed in a line on 24 by 24 hex columns.
+test "items that coincide or are in a line don't stay in a line" {
+  (across, down) = each((0.0, 0.0), (1.0, 0.0), (0.0, 1.0), (1.0, 1.0), (1.0, -1.0))
+  items = List.filled_by(each(12, 19, 40, 100), i => Item { x: across * F64(i), y: down * F64(i) })
+  cells = tilegrid.arrange(items, Grid.rectangle(each(Shape.all), 24, 24)).cells
+
+  // A straight line passes through five of the ninths at the most.
+  expect ninths(cells, 24).count(part => part > 0.0) >= 7
+}
+
+test "a row stays a row if it's very short, or its grid is too narrow for two" {
+  (count, columns, rows) = each((4, 5, 5), (8, 24, 3))
+  items = List.filled_by(count, i => Item { x: F64(i), y: 0.0 })
+  cells = tilegrid.arrange(items, Grid.rectangle(:square, columns, rows)).cells
+  expect cells.all(cell => cell.row == rows / 2) and cells.map(cell => cell.column).is_sorted()
+}
