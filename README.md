@@ -94,8 +94,14 @@ The more a scatter has to be bent to fill its grid, the more pairs land far apar
 **Proved,** for calls that return:
 - Swaps keep every item in one allowed cell of its own, and keep the pins.
 - A swap is accepted only if it lowers the cost, and the costs in the layout are the ones stated above.
-- Swapping never leaves more pairs lost than it started with.
-- The report lists exactly the neighbor pairs whose cells don't touch, once each. Two cells touch exactly when their centers are at most a cell's width apart, and they aren't the same cell.
-- `arrange` fails for the reasons above, and for no others.
+- Swapping goes on until no item of a lost pair can be swapped to a cell beside the other at a lower cost. It never leaves more pairs lost than it started with. The final cost may not be the least possible, since swaps are made one at a time.
+- The report lists exactly the neighbor pairs whose cells don't touch, once each, in the order in which they were first given. Two cells touch exactly when their centers are at most a cell's width apart, and they aren't the same cell.
+- Each group has one outline, in the order of their first items. Together its rings go once clockwise around every `Point` in the group's cells, and around no other. How they're divided into rings is only tested.
+- At evenness 0, a target is its item's position, stretched over the cells' centers and rounded. No two are then in the opposite order from their positions on either axis, though that's only tested if positions are too far apart to subtract as floats.
+- At any other evenness, a target is that part of the way to its evened position, kept inside the rectangle around the centers. Pins, groups and neighbors play no part. *Nothing is proved about where the evened positions are,* so at the default it's only tested that the targets follow the positions.
+- `arrange` fails for the reasons above, and for no others. Its `Problem` is true, and names the first item or pair at fault.
+- A rectangle, or a picture that's accepted, allows just the cells that it shows. A cell's corners go around just that cell.
 
-**Only tested:** working out the targets, and so how well directions are kept; the outlines; where cells' centers and corners are, and measuring distances to them; making grids; that swapping goes on while it can help; and that a call doesn't panic. Whole layouts are compared with a slow model, and the search with another implementation. The final cost may not be the least possible, since swaps are made one at a time.
+The claims measure by their own definitions of centers, distances and cells, in src/geometry.stet, and the code is proved to agree with those.
+
+**Only tested:** the evening, and so that directions are kept and that items are spread over the whole grid; that an outline has a clockwise ring for each piece, and no needless points; which pictures are refused; a grid's extent; and that a call ends without a panic. Whole layouts are compared with a slow model, and the search with another implementation. The table of typical figures was only measured.
