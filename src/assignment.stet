@@ -99,10 +99,6 @@ fn check_prices(
       any other in items { other.pin == cell }
     }
 
-    invariant every done in 0..i {
-      items[done].pin is not none or is_best_buy(grid.shape, targets[done], cells[done], prices)
-    }
-
     if item.pin is some(pin) {
       pinned.add(pin)
     } else if not check_best_buy(grid.shape, targets[i], cells[i], prices) {

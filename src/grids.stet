@@ -43,10 +43,6 @@ pub fn Grid.from_picture(shape: Shape, picture: Str) -> Grid fails BadPicture {
 
   var cells = Set<Cell>()
   for line_index, line in picture.lines() {
-    invariant every cell: Cell {
-      cells.has(cell) == (cell.row < line_index and is_marked(lines, cell))
-    }
-
     for mark_index, mark in line.bytes {
       invariant every cell: Cell {
         cells.has(cell)

@@ -146,8 +146,11 @@ fn trace_ring(
   while untraced.has(edge) {
     decreases untraced.size
     invariant is_partly_traced(shape, members, untraced, start, edge)
-    invariant every left in untraced { (old untraced).has(left) }
+
+    // So a corner that's left out is in the middle of a straight line.
     invariant runs_between(shape, ring, start, edge)
+
+    // The path so far stands in for the edges that were taken out.
     invariant every point: Point {
       path_crossings(shape, start, ring, edge, point)
           + edge_crossings(shape, untraced.keys(), point)
@@ -158,7 +161,6 @@ fn trace_ring(
     untraced.swap_remove(edge)
     next = next_edge(shape, members, edge)
     proof tracing_moves_on(shape, members, before, untraced, start, edge)
-    proof an_edge_is_taken_out(shape, before.keys(), untraced.keys(), edge)
     proof an_edge_joins_the_path(shape, members, start, ring, edge)
 
     // Two edges with the same side are in a straight line, and have no corner between them.
@@ -191,14 +193,7 @@ fn border_of(shape: Shape, members: Set<Cell>) -> List<Edge> {
         == cells[..at].sum(done => outer_crossings(shape, members, done, 6, point))
     }
 
-    outer = outer_edges(shape, members, cell)
-    prove not cells[..at].has(cell)
-    prove every point: Point {
-      edge_crossings(shape, border + outer, point)
-        == cells[..at + 1].sum(done => outer_crossings(shape, members, done, 6, point))
-    }
-
-    border.extend(outer)
+    border.extend(outer_edges(shape, members, cell))
   }
 
   prove every point: Point {

@@ -148,16 +148,13 @@ internal proof fn sides_lead_to_touching_cells(shape: Shape, cell: Cell, other: 
   claim are_touching(shape, cell, other)
     == any side in 0..shape.side_count() { shape.across(cell, side) == other }
 
-  prove shape.touches(cell, other) == are_touching(shape, cell, other)
   prove shape.touches(cell, other)
-      == (shape.across(cell, 0) == other
-        or shape.across(cell, 1) == other
-        or shape.across(cell, 2) == other
-        or shape.across(cell, 3) == other
-        or (shape is not :square
-          and (shape.across(cell, 4) == other or shape.across(cell, 5) == other))) by {
-    cases shape
-  }
+    == (shape.across(cell, 0) == other
+      or shape.across(cell, 1) == other
+      or shape.across(cell, 2) == other
+      or shape.across(cell, 3) == other
+      or (shape is not :square
+        and (shape.across(cell, 4) == other or shape.across(cell, 5) == other)))
 }
 
 internal spec fn side_crossing(shape: Shape, cell: Cell, side: Int, point: Point) -> Int {

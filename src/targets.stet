@@ -63,8 +63,6 @@ fn aim(positions: [Place], centers: [Place], evenness: Evenness) -> List<Point> 
   claim if evenness == 0.0 and have_finite_gaps(positions) { keep_their_order(positions, result) }
 
   room = Bounds.of(centers)
-  prove are_finite(centers)
-  prove room.is_on_a_grid()
   stretched = room.stretch(positions)
   if evenness == 0.0 {
     targets = stretched.map(place => room.nearest_point(place))

@@ -153,13 +153,6 @@ proof fn inner_crossings_add_up_to_zero(shape: Shape, cells: [Cell], point: Poin
     } by {
       a_shared_side_cancels(shape, a, b, point)
     }
-
-    sum_scaled(
-      cells,
-      -1,
-      a => shared_crossings(shape, b, a, 6, point),
-      a => shared_crossings(shape, a, b, 6, point),
-    )
   }
 
   // Adding up by columns instead of rows gives the same total, and also its negative.
@@ -167,12 +160,6 @@ proof fn inner_crossings_add_up_to_zero(shape: Shape, cells: [Cell], point: Poin
     cells,
     cells,
     (a, b) => shared_crossings(shape, a, b, 6, point),
-    a => inner_crossings(shape, cells, a, 6, point),
-    b => -inner_crossings(shape, cells, b, 6, point),
-  )
-  sum_scaled(
-    cells,
-    -1,
     a => inner_crossings(shape, cells, a, 6, point),
     b => -inner_crossings(shape, cells, b, 6, point),
   )
@@ -187,8 +174,6 @@ proof fn a_shared_side_cancels(shape: Shape, a: Cell, b: Cell, point: Point) {
     a_side_has_a_twin(shape, a, b, 4, point)
     a_side_has_a_twin(shape, a, b, 5, point)
     unfold shared_crossings(shape, a, b, 6, point) 7
-    unfold shared_crossings(shape, b, a, 6, point) 7
-    cases shape
   }
 }
 

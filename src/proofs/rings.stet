@@ -146,7 +146,6 @@ proof fn an_edge_joins_the_path(
   }
 
   edges_meet(shape, members, edge)
-  prove if shape is :square { is_in_line(shape, edge, start_of(shape, next)) }
   prove every point: Point {
     path_crossings(shape, start, longer, next, point)
       == path_crossings(shape, start, ring, edge, point)
@@ -168,6 +167,7 @@ proof fn the_path_closes(shape: Shape, start: Edge, ring: [Point]) {
   claim every point: Point {
     turns_around(ring, point) == path_crossings(shape, start, ring, start, point)
   } by {
+    // The trace began on the straight line from the ring's last corner to its first.
     if ring.last() is some(last) {
       straight_lines_join(last, start_of(shape, start), ring[0], point)
     }
@@ -179,17 +179,6 @@ proof fn straight_lines_join(a: Point, b: Point, c: Point, point: Point) {
   claim crossing(a, b, point) + crossing(b, c, point) == crossing(a, c, point)
 }
 
-proof fn an_edge_is_taken_out(shape: Shape, before: [Edge], after: [Edge], edge: Edge) {
-  require before.all_distinct(other => other), after.all_distinct(other => other), before.has(edge)
-  require every other: Edge { after.has(other) == (before.has(other) and other != edge) }
-  claim every point: Point {
-    edge_crossings(shape, before, point)
-      == edge_crossings(shape, after, point) + side_crossing(shape, edge.cell, edge.side, point)
-  } by {
-    same_edges_cross_alike(shape, before, after + [edge], point)
-  }
-}
-
 proof fn same_edges_cross_alike(shape: Shape, a: [Edge], b: [Edge], point: Point) {
   require a.all_distinct(edge => edge), b.all_distinct(edge => edge)
   require every edge: Edge { a.has(edge) == b.has(edge) }
@@ -197,7 +186,6 @@ proof fn same_edges_cross_alike(shape: Shape, a: [Edge], b: [Edge], point: Point
   claim edge_crossings(shape, a, point) == edge_crossings(shape, b, point)
 
   if a.last() is some(last) and b.find(last) is some(at) {
-    sum_without(b, at, edge => side_crossing(shape, edge.cell, edge.side, point))
     same_edges_cross_alike(shape, a[..a.size - 1], b.without(at), point)
   }
 }
