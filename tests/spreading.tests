@@ -91,3 +91,9 @@ test "a row stays a row if it's very short, or its grid is too narrow for two" {
   cells = tilegrid.arrange(items, Grid.rectangle(:square, columns, rows)).cells
   expect cells.all(cell => cell.row == rows / 2) and cells.map(cell => cell.column).is_sorted()
 }
+
+test "100 scattered items use all four rows of a strip that's 100 cells long" {
+  var rng = random.new(1)
+  cells = tilegrid.arrange(items_of(edit rng, :even, 100), Grid.rectangle(:square, 100, 4)).cells
+  for row in 0..4 { expect cells.count(cell => cell.row == row) >= 5 }
+}
