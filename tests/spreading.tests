@@ -97,3 +97,32 @@ test "100 scattered items use all four rows of a strip that's 100 cells long" {
   cells = tilegrid.arrange(items_of(edit rng, :even, 100), Grid.rectangle(:square, 100, 4)).cells
   for row in 0..4 { expect cells.count(cell => cell.row == row) >= 5 }
 }
+
+type Heading = across | down | slanted
+
+// Returns the cells of one quarter of a strip, which is halved both along and across.
+fn quarter_of_strip(heading: Heading, length: Size, width: Size, quarter: Size) -> List<Cell> {
+  Grid.rectangle(:square, length / 2, width / 2).cells.map(cell => {
+    along = cell.column + quarter % 2 * length / 2
+    aside = cell.row + quarter / 2 * width / 2
+    match heading {
+      :across => Cell { column: along, row: aside }
+      :down => Cell { column: aside, row: along }
+      :slanted => Cell { column: along, row: along + aside }
+    }
+  })
+}
+
+// Seed 53 puts all the items at one point, on a strip that's too narrow for two lines of them.
+test "however long a roomy grid is, each quarter of it gets 20% to 30% of the items" {
+  var rng = random.new(each(0, 1, 2, 3, 4, 5, 6, 7, 53))
+  (heading, scatter) = (each(Heading.all), each(Scatter.all))
+  (length, width) = (2 * rng.between(50, 120), 2 * rng.between(3, 8))
+  quarters = List.filled_by(4, quarter => quarter_of_strip(heading, length, width, quarter))
+  grid = Grid { shape: Shape.all[rng.below(3)], cells: Set.of(quarters.flat_map(cells => cells)) }
+  count = rng.between(250, 350)
+  cells = tilegrid.arrange(items_of(edit rng, scatter, count), grid).cells
+  for quarter in quarters {
+    expect count * 20 <= cells.count(cell => quarter.has(cell)) * 100 <= count * 30
+  }
+}
