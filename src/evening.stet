@@ -20,6 +20,10 @@ const direction_count = fan_count * fan_size
 // More rounds, or longer moves, gain little evenness and start to shuffle neighbors.
 const round_count = 32
 
+// The rounds can't see across a grid that's many times as long as it's wide, since a direction
+// that's only slightly askew already ranks the places by how far along it they are.
+const max_elongation = 2.0
+
 // Spots count as a line if they're spread less than this much as broadly as the cells are. Breaking
 // up a line of only a few would just turn it.
 const least_breadth = 0.7
@@ -81,9 +85,31 @@ fn find_spots(places: [Place], centers: [Place]) -> List<Place> {
   xs = by_rank(places.map(place => place.x), shares(centers, vec2(1.0, 0.0), places.size))
   ys = by_rank(places.map(place => place.y), shares(centers, vec2(0.0, 1.0), places.size))
   var evened = List.filled_by(places.size, i => vec2(xs[i], ys[i]))
-  run_rounds(edit evened, centers)
-  if break_up_line(edit evened, centers) { run_rounds(edit evened, centers) }
+  spread(edit evened, centers)
+  if break_up_line(edit evened, centers) { spread(edit evened, centers) }
   evened
+}
+
+// Runs the rounds. A grid that's too long for them is widened while they run, unless that would
+// scatter a line of separate spots that has no room to be two.
+fn spread(edit spots: List<Place>, centers: [Place]) {
+  along = long_axis(centers)
+  across = vec2(-along.y, along.x)
+
+  // A cell has a breadth of its own, even where the centers are all in one row.
+  elongation = breadth(centers, along) / max(breadth(centers, across), F64(cell_width) / 2.0)
+  keeps_line = is_line(spots, centers, across)
+    and not fits_two_lines(spots.size, centers, across)
+    and spots.all(spot => spots.count(other => other == spot) == 1)
+  factor = if keeps_line { 1.0 } else { max(1.0, elongation / max_elongation) }
+
+  spots = widened(spots, across, factor)
+  run_rounds(edit spots, widened(centers, across, factor))
+  spots = widened(spots, across, 1.0 / factor)
+}
+
+fn widened(places: [Place], direction: Place, factor: F64) -> List<Place> {
+  places.map(place => place + direction.scale(place.dot(direction) * (factor - 1.0)))
 }
 
 fn run_rounds(edit evened: List<Place>, centers: [Place]) {
@@ -111,17 +137,30 @@ fn break_up_line(edit spots: List<Place>, centers: [Place]) -> Bool {
   if spots.size <= longest_kept_line { return false }
   along = long_axis(spots)
   across = vec2(-along.y, along.x)
-  (halves, goals) = (shares(spots, across, 2), shares(centers, across, 2))
-  (gap, even_gap) = (halves[1] - halves[0], goals[1] - goals[0])
-  if gap >= even_gap * least_breadth or even_gap < spacing(spots.size, centers.size) {
+  if not is_line(spots, centers, across) or not fits_two_lines(spots.size, centers, across) {
     return false
   }
 
+  goals = shares(centers, across, 2)
   for rank, i in ranking(spots.map(spot => spot.dot(along))) {
     spots[i] += across.scale(goals[rank % 2] - spots[i].dot(across))
   }
 
   true
+}
+
+fn is_line(spots: [Place], centers: [Place], across: Place) -> Bool {
+  breadth(spots, across) < breadth(centers, across) * least_breadth
+}
+
+fn fits_two_lines(spot_count: Size, centers: [Place], across: Place) -> Bool {
+  breadth(centers, across) >= spacing(spot_count, centers.size)
+}
+
+// How far apart the means of the places' two halves are, along a direction.
+fn breadth(places: [Place], direction: Place) -> F64 {
+  halves = shares(places, direction, 2)
+  halves[1] - halves[0]
 }
 
 // Returns the direction in which the places are spread the most.
