@@ -273,3 +273,11 @@ test "a large scatter that's nearly a grid keeps its shape" {
   items = centers.map(at => Item { x: F64(at.x + rng.below(400)), y: F64(at.y + rng.below(400)) })
   expect tilegrid.arrange(items, grid, options: Options { evenness: each(1.0, 0.5) }).cells == cells
 }
+
+test "at evenness 0, a far column doesn't mix up the other three" {
+  items = List.filled_by(16, i => Item { x: [0.0, 1.0, 2.0, 1e9][i % 4], y: F64(i / 4) })
+  grid = Grid.rectangle(:square, 4, 4)
+  options = Options { evenness: 0.0 }
+  expect tilegrid.arrange(items, grid, [], options).cells == grid.cells.keys()
+  expect tilegrid.arrange(items.reversed(), grid, [], options).cells == grid.cells.keys().reversed()
+}
