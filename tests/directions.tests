@@ -281,3 +281,20 @@ test "at evenness 0, a far column doesn't mix up the other three" {
   expect tilegrid.arrange(items, grid, [], options).cells == grid.cells.keys()
   expect tilegrid.arrange(items.reversed(), grid, [], options).cells == grid.cells.keys().reversed()
 }
+
+// Stretching brings most of these items within a thousandth of a cell, so they share their targets.
+test "with little or no evening, a far outlier or very tight clusters don't shuffle a sheet" {
+  var rng = random.new(each(0..4))
+  side = rng.between(18, 22)
+  scale = each(1000, 10_000, 1_000_000)
+  items = if each(true, false) {
+    random_sheet(edit rng, side, [(0, 0)])[1..]
+      + [Item { x: F64(1000 * scale), y: F64(-1000 * scale) }]
+  } else {
+    random_sheet(edit rng, side, four_clusters.map(((x, y)) => (x * scale, y * scale)))
+  }
+
+  harm = harm_to(items, every_shape(side), each(0.0, 0.0001))
+  expect harm.turned <= harm.pairs * 5 / 100
+  expect harm.far <= harm.pairs * 2 / 100
+}

@@ -339,3 +339,30 @@ test "any grid can be filled" (grid: Grid, options: Options, seed: u32) {
   expect layout.cells.size == count and request.allows(layout.cells)
   expect layout.lost_neighbors == request.lost(layout.cells)
 }
+
+// A pair is backward if it loses its order on one axis without keeping it on the other.
+test "before the swaps, two items are only backward if trading their cells would add displacement" (
+  seed: u32,
+) {
+  base = each(1.1, 100.0)
+  var request = random_request(seed, 6, 36)
+  for edit item in request.items { (item.x, item.y) = (base.pow(item.x), base.pow(item.y)) }
+  layout = request.layout()
+  cells = layout.cells_before_swaps
+  y_sign = if request.options.y_axis is :down { 1.0 } else { -1.0 }
+  for i, a in request.items {
+    for j, b in request.items[..i] {
+      (from, to) = (request.center(cells[i]), request.center(cells[j]))
+      across = (b.x - a.x) * F64(to.0 - from.0)
+      down = (b.y - a.y) * y_sign * F64(to.1 - from.1)
+      if min(across, down) >= 0.0 or max(across, down) > 0.0 { continue }
+
+      var traded = copy cells
+      traded.swap(i, j)
+      if request.allows(traded) {
+        expect request.displacement(layout.targets, traded)
+          > request.displacement(layout.targets, cells)
+      }
+    }
+  }
+}
