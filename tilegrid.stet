@@ -19,7 +19,7 @@ import ./src/problems {
 }
 import ./src/shapes
 import ./src/swaps { is_joining_swap, rejoin_neighbors }
-import ./src/targets as aiming { find_targets, positions_of }
+import ./src/targets as aiming { find_targets, positions_of, screen_positions }
 
 pub type BadPicture = grids.BadPicture
 pub type Cell = shapes.Cell
@@ -171,7 +171,7 @@ pub fn arrange(
   check_neighbors(items.size, neighbors)
   pairs = distinct_pairs(neighbors)
   targets = find_targets(items, grid, options.y_axis, options.evenness)
-  cells_before_swaps = assign(items, grid, targets)
+  cells_before_swaps = assign(items, grid, targets, screen_positions(items, options.y_axis))
   costs = Costs.new(grid.shape, targets, pairs, options.lost_pair_cost)
   cells = rejoin_neighbors(items, grid, costs, cells_before_swaps)
 

@@ -2,15 +2,18 @@
 // the checks here decide, so the search can be changed without touching a proof.
 part proofs/assignment
 
+import ./bounds { Place }
 import ./geometry { center_of, squared_gap }
 import ./grids { Grid }
 import ./matching { cheapest_matching }
 import ./placements { Item, are_distinct, displacement, is_placement, open_cells }
 import ./problems { can_be_placed }
 import ./shapes { Cell, Point, Shape, squared_distance }
+import ./ties { break_ties }
 
-pub fn assign(items: [Item], grid: Grid, targets: [Point]) -> List<Cell> {
-  require targets.size == items.size
+// The positions only decide between placements that have the same displacement.
+pub fn assign(items: [Item], grid: Grid, targets: [Point], positions: [Place]) -> List<Cell> {
+  require targets.size == items.size, positions.size == items.size
   proved require can_be_placed(items, grid)
 
   claim is_placement(items, grid, result)
@@ -20,7 +23,7 @@ pub fn assign(items: [Item], grid: Grid, targets: [Point]) -> List<Cell> {
     }
   }
 
-  (cells, prices) = propose(items, grid, targets)
+  (cells, prices) = propose(items, grid, targets, positions)
   if not check_placement(items, grid, cells) { panic("the search broke a rule of placement") }
   if not check_prices(items, grid, targets, cells, prices) {
     panic("the search didn't find the least displacement")
@@ -38,14 +41,20 @@ pub fn assign(items: [Item], grid: Grid, targets: [Point]) -> List<Cell> {
 }
 
 // Returns a cell for each item, and a price for each cell that isn't pinned.
-fn propose(items: [Item], grid: Grid, targets: [Point]) -> (List<Cell>, Map<Cell, Int>) {
+fn propose(
+  items: [Item],
+  grid: Grid,
+  targets: [Point],
+  positions: [Place],
+) -> (List<Cell>, Map<Cell, Int>) {
   open = open_cells(items, grid)
-  var free_targets = List<Point>()
-  for i, item in items {
-    if item.pin is none { free_targets.push(targets[i]) }
-  }
+  centers = open.map(cell => grid.shape.center(cell))
+  free = List.filled_by(items.size, i => i).filter(i => items[i].pin is none)
+  free_targets = free.map(i => targets[i])
+  var matching = cheapest_matching(free_targets, centers)
 
-  matching = cheapest_matching(free_targets, open.map(cell => grid.shape.center(cell)))
+  // Prices that show one matching to be the cheapest do so for any other that's as cheap.
+  break_ties(edit matching.seats, free.map(i => positions[i]), free_targets, centers)
 
   var cells = List<Cell>(), seated = 0
   for item in items {

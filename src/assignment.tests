@@ -1,3 +1,5 @@
+import vectors { vec2 }
+
 fn in_top_row(column: Int) -> Cell { Cell { column, row: 0 } }
 fn at_x(x: Int) -> Point { Point { x, y: 500 } }
 
@@ -5,7 +7,9 @@ const free = Item { x: 0.0, y: 0.0 }
 
 test "a pin is kept, even in another item's best cell" {
   items = [free, Item { x: 0.0, y: 0.0, pin: in_top_row(1) }, free]
-  cells = assign(items, Grid.rectangle(:square, 4, 1), [at_x(1600), at_x(1500), at_x(1400)])
+  targets = [at_x(1600), at_x(1500), at_x(1400)]
+  positions = items.map(item => vec2(item.x, item.y))
+  cells = assign(items, Grid.rectangle(:square, 4, 1), targets, positions)
   expect cells == [in_top_row(2), in_top_row(1), in_top_row(0)]
 }
 

@@ -61,7 +61,7 @@ fn spacing(spot_count: Size, cell_count: Size) -> F64 {
 }
 
 // Replaces each coordinate with its rank along its axis.
-fn ranks(places: [Place]) -> List<Place> {
+pub fn ranks(places: [Place]) -> List<Place> {
   steps = List.filled_by(places.size, rank => F64(rank))
   xs = by_rank(places.map(place => place.x), steps)
   ys = by_rank(places.map(place => place.y), steps)

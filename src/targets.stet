@@ -24,6 +24,13 @@ spec fn centers_of(grid: Grid) -> [Place] {
     .map(cell => vec2(F64(center_of(grid.shape, cell).x), F64(center_of(grid.shape, cell).y)))
 }
 
+// Returns the items' positions, with y growing down as the grid's does.
+pub fn screen_positions(items: [Item], y_axis: YAxis) -> List<Place> {
+  claim identical(result, positions_of(items, y_axis))
+
+  items.map(item => vec2(item.x, if y_axis is :up { -item.y } else { item.y }))
+}
+
 // Pins play no part, so pinning one item never shifts the target of another.
 pub fn find_targets(items: [Item], grid: Grid, y_axis: YAxis, evenness: Evenness) -> List<Point> {
   require items.size <= grid.cells.size
@@ -35,9 +42,9 @@ pub fn find_targets(items: [Item], grid: Grid, y_axis: YAxis, evenness: Evenness
   }
 
   if items.is_empty() { return [] }
-  positions = items.map(item => vec2(item.x, if y_axis is :up { -item.y } else { item.y }))
+  positions = screen_positions(items, y_axis)
   centers = grid.cells.keys().map(cell => place_of(grid.shape.center(cell)))
-  prove identical(positions, positions_of(items, y_axis)), identical(centers, centers_of(grid))
+  prove identical(centers, centers_of(grid))
   aim(positions, centers, evenness)
 }
 
