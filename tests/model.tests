@@ -274,6 +274,18 @@ test "the order of a grid's cells makes no difference" (seed: u32) {
   expect Request { ..request, grid }.layout() == request.layout()
 }
 
+// On a block with a long tail, the least rounding error can change a layout.
+test "the order of a long grid's cells makes no difference" (seed: u32, shape: Shape) {
+  var rng = random.new(seed)
+  tail = Grid.rectangle(shape, rng.between(40, 90), 1)
+  grid = Grid { shape, cells: Grid.rectangle(shape, 8, 8).cells.union(tail.cells) }
+  items = List.filled_by(rng.between(50, 90), _ => Item { x: rng.float(), y: rng.float() })
+  var cells = grid.cells.keys()
+  rng.shuffle(edit cells)
+  expect tilegrid.arrange(items, Grid { shape, cells: Set.of(cells) })
+    == tilegrid.arrange(items, grid)
+}
+
 test "a scatter that's already a grid keeps its shape" (seed: u32, shape: Shape) {
   var rng = random.new(seed)
   grid = Grid.rectangle(shape, rng.between(1, 7), rng.between(1, 7))
