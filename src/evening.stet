@@ -93,7 +93,8 @@ fn find_spots(places: [Place], centers: [Place]) -> List<Place> {
 // Runs the rounds. A grid that's too long for them is widened while they run, unless that would
 // scatter a line of separate spots that has no room to be two.
 fn spread(edit spots: List<Place>, centers: [Place]) {
-  along = long_axis(centers)
+  // A sum of floats depends on their order, and a layout mustn't depend on the order of the cells.
+  along = long_axis(centers.sorted_by(center => (center.y, center.x)))
   across = vec2(-along.y, along.x)
 
   // A cell has a breadth of its own, even where the centers are all in one row.
