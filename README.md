@@ -100,8 +100,8 @@ The more a scatter has to be bent to fill its grid, the more pairs land far apar
 - At evenness 0, a target is its item's position, stretched over the cells' centers and rounded. No two are then in the opposite order from their positions on either axis, though that's only tested if positions are too far apart to subtract as floats.
 - At any other evenness, a target is that part of the way to its evened position, kept inside the rectangle around the centers. Pins, groups and neighbors play no part. *Nothing is proved about where the evened positions are,* so at the default it's only tested that the targets follow the positions.
 - `arrange` fails for the reasons above, and for no others. Its `Problem` is true, and names the first item or pair at fault.
-- A rectangle, or a picture that's accepted, allows just the cells that it shows. A cell's corners go around just that cell.
+- A rectangle or a picture allows just the cells that it shows. A picture is refused exactly when it has a mark other than `#`, `.` or a space, or a cell past column or row 99,999. A cell's corners go around just that cell.
 
 The claims measure by their own definitions of centers, distances and cells, in src/geometry.stet, and the code is proved to agree with those.
 
-**Only tested:** the evening, and so that directions are kept and that items are spread over the whole grid; that an outline has a clockwise ring for each piece, and no needless points; which pictures are refused; a grid's extent; and that a call ends without a panic. Whole layouts are compared with a slow model, and the search with another implementation. The table of typical figures was only measured.
+**Only tested:** the evening, and so that directions are kept and that items are spread over the whole grid; that an outline has a clockwise ring for each piece, and no needless points; which fault a refused picture reports; a grid's extent; and that a call ends without a panic. Whole layouts are compared with a slow model, and the search with another implementation. The table of typical figures was only measured.

@@ -36,6 +36,10 @@ pub fn Grid.rectangle(shape: Shape, columns: Span, rows: Span) -> Grid {
 // cell, and a '.' or a space is a gap. Don't indent the odd rows of hexagons.
 pub fn Grid.from_picture(shape: Shape, picture: Str) -> Grid fails BadPicture {
   spec lines = picture.lines()
+  claim succeeds == every row, line in lines {
+    every column in 0..line.size { is_readable(line[column], column, row) }
+  }
+
   claim if succeeds { result.shape == shape }
   claim if succeeds {
     every cell: Cell { result.cells.has(cell) == is_marked(lines, cell) }
@@ -59,6 +63,10 @@ pub fn Grid.from_picture(shape: Shape, picture: Str) -> Grid fails BadPicture {
   }
 
   Grid { shape, cells }
+}
+
+spec fn is_readable(mark: u8, column: Int, row: Int) -> Bool {
+  mark == '.' or mark == ' ' or (mark == '#' and column <= 99_999 and row <= 99_999)
 }
 
 spec fn is_marked(lines: [Str], cell: Cell) -> Bool {
