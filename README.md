@@ -28,7 +28,7 @@ demo/main.stet draws a tile map of the USA. Build it with `stet build demo/main.
 
 ## How it works
 1. **Even out.** The scatter is stretched over the grid and its dense areas are spread, with close items kept the right way around. That gives each item a target.
-2. **Assign.** Items get cells at the least total *displacement*, which is the squared distance from an item's target to the center of its cell.
+2. **Assign.** Items get cells at the least total *displacement*, which is the squared distance from an item's target to the center of its cell. Where two items are as cheap either way around, their positions decide.
 3. **Swap.** For each pair of neighbors that don't touch, one of them is tried in the cells around the other, trading places with whoever is there. A swap is made only if it lowers the cost, and this goes on until no such swap is left.
 
         cost = total displacement + lost_pair_cost × the number of lost pairs
@@ -53,7 +53,7 @@ Choose a grid with few spare cells, since items that are spread over a roomy one
 ## What you get
 A `Layout` has each item's `cells`, the `outlines` of the groups, the `lost_neighbors` and the `cost`, as well as the `targets`, `cells_before_swaps` and `cost_before_swaps`. An outline is a list of rings of points, clockwise around each piece and counterclockwise around each hole, ready for an SVG path. To draw the rest, use `shape.center(cell)`, `shape.corners(cell)` and `grid.extent()`.
 
-On one core, bench/main.stet fills a sheet of 2,500 items in about 0.5 s and one of 10,000 in 2 to 6 s. With a lower evenness, or if nearly all the positions coincide, those become up to about 1 s and 25 s. Memory grows in step with the items, cells and pairs.
+On one core, bench/main.stet fills a sheet of 2,500 items in about 0.5 s and one of 10,000 in 2 to 6 s. With a lower evenness, or if nearly all the positions coincide, those become about 1 s and 25 s. At evenness 0, 10,000 items can take 40 s beside a far outlier, and a minute or more on a grid with four cells for each. Memory grows in step with the items, cells and pairs.
 
 ## How well directions are kept
 A grid can't keep every direction. To measure the loss, join each item to its three nearest others. Such a pair is *turned* if the arrow between its cells is more than a right angle from the arrow between its positions, and *far* if its cells are more than three widths apart.
@@ -80,11 +80,14 @@ The more a scatter has to be bent to fill its grid, the more pairs land far apar
 | Twelve clusters with thin fringes | 20 by 20 squares | 0.6% | 3% |
 | Five clusters along a diagonal | 20 by 20 squares | 3% | 9% |
 | A thin ring | 20 by 20 squares | 2% | 18% |
+| An exact circle | 20 by 20 squares | 37% | 39% |
 | A straight line | 20 by 20 squares | 0% | 64% |
+| A diagonal line | 22 by 22 squares | 13% | 72% |
 
 - Clusters that lie along a line or a curve are stretched into strips. On hexagons, with spare cells or on a large sheet, 5% to 10% of their pairs can be turned.
+- Items that lie exactly on a line or a curve can only fill a grid by moving sideways, so their close pairs end up near a right angle, and many go just past it. At evenness 0, only 3% of the circle's are turned.
 - Pins and swaps can turn more pairs, and in a scatter of a few dozen items each pair counts for over 1%.
-- With a far outlier or very tight clusters, keep the evenness at 0.5 or more. At 0 the scatter is only stretched, so an outlier squashes the rest, and gaps that shrink below a thousandth of a cell are lost.
+- With an outlier that's far off on just one axis, keep the evenness at 0.5 or more. At 0 the scatter is only stretched, so the outlier squashes the rest into a line. About 10% to 20% of their pairs are then turned, and 15% to 30% are far.
 
 ## How sure it is
 **Checked on every call.** The search for the assignment isn't proved. Its answer is checked, and a wrong one would panic. It's proved that an answer which passes the check:
@@ -104,4 +107,4 @@ The more a scatter has to be bent to fill its grid, the more pairs land far apar
 
 The claims measure by their own definitions of centers, distances and cells, in src/geometry.stet, and the code is proved to agree with those.
 
-**Only tested:** the evening, and so that directions are kept and that items are spread over the whole grid; that an outline has a clockwise ring for each piece, and no needless points; which fault a refused picture reports; a grid's extent; and that a call ends without a panic. Whole layouts are compared with a slow model, and the search with another implementation. The table of typical figures was only measured.
+**Only tested:** the evening and the breaking of ties, and so that directions are kept and that items are spread over the whole grid; that an outline has a clockwise ring for each piece, and no needless points; which fault a refused picture reports; a grid's extent; and that a call ends without a panic. Whole layouts are compared with a slow model, and the search with another implementation. The table of typical figures was only measured.
