@@ -8,6 +8,7 @@ import ./src/bounds { have_finite_gaps, keep_their_order }
 import ./src/costs as pricing { Costs, savings_come_from_pairs }
 import ./src/geometry { are_touching }
 import ./src/grids
+import ./src/groups { Groups, is_stray }
 import ./src/neighbors as pairing {
   are_in_given_order, are_pairs_of, distinct_pairs, lost_count, lost_pairs,
   lost_pairs_keep_their_order,
@@ -58,6 +59,8 @@ pub data Layout {
   outlines: List<Outline>,
   // The neighbor pairs whose cells don't touch. Each is listed once, with its lower index first.
   lost_neighbors: List<Pair>,
+  // The indexes of the items that lie outside their group's main piece, in rising order.
+  strays: List<Int>,
   // The squared distances from the targets to the cells' centers, plus the cost of each lost pair.
   cost: i128,
   // The placement with the least displacement, which the swaps started from, and its cost.
@@ -159,6 +162,12 @@ pub fn arrange(
     }
   }
 
+  // The report has exactly the items outside their group's main piece, in rising order.
+  claim if succeeds {
+    result.strays
+      == range_list(0, items.size).filter(item => is_stray(items, grid.shape, result.cells, item))
+  }
+
   // Each group has an outline, around just the cells that its items end up in.
   claim if succeeds { are_one_per_group(items, result.outlines) }
   claim if succeeds {
@@ -181,6 +190,7 @@ pub fn arrange(
   Layout {
     outlines: outline_groups(items, grid.shape, cells),
     lost_neighbors: lost_pairs(grid.shape, cells, pairs),
+    strays: Groups.of(items, grid.shape, cells).strays(items, cells),
     cost: costs.total(cells),
     cost_before_swaps: costs.total(cells_before_swaps),
     cells,

@@ -105,8 +105,8 @@ fn Request.members(self, group: Text, cells: [Cell]) -> List<Cell> {
   members
 }
 
-// How many pieces the cells make, where those that touch are in one piece.
-fn Request.piece_count(self, cells: [Cell]) -> Int {
+// The pieces that the cells make, where those that touch are in one piece.
+fn Request.pieces(self, cells: [Cell]) -> List<List<Cell>> {
   var pieces = List<List<Cell>>()
   for cell in cells {
     var joined: List<Cell> = [cell], apart = List<List<Cell>>()
@@ -117,7 +117,21 @@ fn Request.piece_count(self, cells: [Cell]) -> Int {
     pieces = apart + [joined]
   }
 
-  pieces.size
+  pieces
+}
+
+fn Request.main_piece(self, group: Text, cells: [Cell]) -> List<Cell> {
+  @pieces(@members(group, cells))
+      .min_by(piece => (-piece.size, cells.find_where(cell => piece.has(cell)) else -1))
+    else panic("a group has an item")
+}
+
+fn Request.strays(self, cells: [Cell]) -> List<Int> {
+  groups = Set.of(@items.filter_map(item => item.group)).keys()
+  in_main = groups.flat_map(group => @main_piece(group, cells))
+  List
+    .filled_by(cells.size, i => Int(i))
+    .filter(i => @items[i].group is not none and not in_main.has(cells[i]))
 }
 
 test "no placement has less displacement than the one before the swaps" (seed: u32) {
@@ -134,6 +148,7 @@ test "the cells, the report and the costs are as the spec says" (seed: u32) {
   layout = request.layout()
   expect layout.cells.size == request.items.size and request.allows(layout.cells)
   expect layout.lost_neighbors.sorted() == request.lost(layout.cells)
+  expect layout.strays == request.strays(layout.cells)
   expect layout.cost == request.cost(layout.targets, layout.cells)
   expect layout.cost_before_swaps == request.cost(layout.targets, layout.cells_before_swaps)
   expect layout.cost <= layout.cost_before_swaps
@@ -168,7 +183,9 @@ test "each group has an outline around its cells, with a clockwise ring for each
       expect winding(outline.rings, Point { x, y }) == Int(members.has(cell))
     }
 
-    expect outline.rings.count(ring => twice_the_area(ring) > 0) == request.piece_count(members)
+    clockwise = outline.rings.count(ring => twice_the_area(ring) > 0)
+    expect clockwise == request.pieces(members).size
+    expect (clockwise == 1) == layout.strays.all(i => request.items[i].group != outline.group)
     expect outline.rings.all(ring => ring.size >= 4 and turns_at_every_point(ring))
   }
 }
@@ -233,10 +250,11 @@ test "pins, groups and neighbors never shift a target" (seed: u32) {
   expect Request { ..request, items, neighbors: [] }.layout().targets == request.layout().targets
 }
 
-test "groups change nothing but the outlines" (seed: u32) {
+test "groups change nothing but the outlines and the strays" (seed: u32) {
   request = random_request(seed, 6, 36)
   items = request.items.map(item => Item { ..item, group: none })
-  expect Request { ..request, items }.layout() == Layout { ..request.layout(), outlines: [] }
+  expect Request { ..request, items }.layout()
+    == Layout { ..request.layout(), outlines: [], strays: [] }
 }
 
 // These scales and shifts are exact in floats, so even ties come out the same.
