@@ -5,10 +5,10 @@ pub module
 
 import ./src/assignment { assign }
 import ./src/bounds { have_finite_gaps, keep_their_order }
-import ./src/costs as pricing { Costs, savings_come_from_pairs }
+import ./src/costs as pricing { Costs, savings_come_from_prices }
 import ./src/geometry { are_touching }
 import ./src/grids
-import ./src/groups { Groups, is_stray }
+import ./src/groups { Groups, is_stray, stray_count }
 import ./src/neighbors as pairing {
   are_in_given_order, are_pairs_of, distinct_pairs, lost_count, lost_pairs,
   lost_pairs_keep_their_order,
@@ -35,6 +35,7 @@ pub type Point = shapes.Point
 pub type Problem = problems.Problem
 pub type Shape = shapes.Shape
 pub type Span = grids.Span
+pub type StrayCost = pricing.StrayCost
 pub type Units = shapes.Units
 pub type YAxis = aiming.YAxis
 
@@ -48,6 +49,8 @@ pub data Options {
   evenness: Evenness = 1.0,
   // What a lost pair adds to the cost. The default is as much as moving an item by two cells.
   lost_pair_cost: PairCost = 4 * cell_width * cell_width,
+  // What a stray adds to the cost. At 0, nothing holds a group together.
+  stray_cost: StrayCost = 0,
 }
 
 pub data Layout {
@@ -61,11 +64,24 @@ pub data Layout {
   lost_neighbors: List<Pair>,
   // The indexes of the items that lie outside their group's main piece, in rising order.
   strays: List<Int>,
-  // The squared distances from the targets to the cells' centers, plus the cost of each lost pair.
+  // The squared distances from the targets to the cells' centers, plus the cost of each lost pair
+  // and each stray.
   cost: i128,
   // The placement with the least displacement, which the swaps started from, and its cost.
   cells_before_swaps: List<Cell>,
   cost_before_swaps: i128,
+}
+
+// The two priced terms of a placement's cost.
+spec fn penalties(
+  items: [Item],
+  shape: Shape,
+  pairs: [Pair],
+  options: Options,
+  cells: [Cell],
+) -> Int {
+  options.lost_pair_cost * lost_count(shape, cells, pairs)
+    + options.stray_cost * stray_count(items, shape, cells)
 }
 
 // Gives each item its own cell of the grid. The same arguments always give the same layout.
@@ -114,16 +130,18 @@ pub fn arrange(
     result.cost
       == displacement(grid.shape, result.targets, result.cells)
         + options.lost_pair_cost * result.lost_neighbors.size
+        + options.stray_cost * result.strays.size
   }
 
   claim if succeeds {
     result.cost_before_swaps
-      == displacement(grid.shape, result.targets, result.cells_before_swaps)
-        + options.lost_pair_cost * lost_count(
-          grid.shape,
-          result.cells_before_swaps,
-          distinct_pairs(neighbors),
-        )
+      == displacement(grid.shape, result.targets, result.cells_before_swaps) + penalties(
+        items,
+        grid.shape,
+        distinct_pairs(neighbors),
+        options,
+        result.cells_before_swaps,
+      )
   }
 
   claim if succeeds {
@@ -138,14 +156,20 @@ pub fn arrange(
             and is_joining_swap(grid.shape, pair, result.cells, other) {
           result.cost
             <= displacement(grid.shape, result.targets, other)
-              + options.lost_pair_cost * lost_count(grid.shape, other, distinct_pairs(neighbors))
+              + penalties(items, grid.shape, distinct_pairs(neighbors), options, other)
         }
       }
     }
   }
 
-  // Swapping never leaves more neighbors apart than it found.
+  // Swapping never raises the two priced terms together.
   claim if succeeds {
+    penalties(items, grid.shape, distinct_pairs(neighbors), options, result.cells)
+      <= penalties(items, grid.shape, distinct_pairs(neighbors), options, result.cells_before_swaps)
+  }
+
+  // If strays are free, it never leaves more neighbors apart than it found.
+  claim if succeeds and options.stray_cost == 0 {
     result.lost_neighbors.size
       <= lost_count(grid.shape, result.cells_before_swaps, distinct_pairs(neighbors))
   }
@@ -181,11 +205,11 @@ pub fn arrange(
   pairs = distinct_pairs(neighbors)
   targets = find_targets(items, grid, options.y_axis, options.evenness)
   cells_before_swaps = assign(items, grid, targets, screen_positions(items, options.y_axis))
-  costs = Costs.new(grid.shape, targets, pairs, options.lost_pair_cost)
+  costs = Costs.new(grid.shape, items, targets, pairs, options.lost_pair_cost, options.stray_cost)
   cells = rejoin_neighbors(items, grid, costs, cells_before_swaps)
 
-  // The displacement was already the least, so whatever the swaps saved came from joining pairs.
-  proof savings_come_from_pairs(costs, cells_before_swaps, cells)
+  // The displacement was already the least, so whatever the swaps saved came from the priced terms.
+  proof savings_come_from_prices(costs, cells_before_swaps, cells)
   proof lost_pairs_keep_their_order(grid.shape, cells, neighbors, pairs)
   Layout {
     outlines: outline_groups(items, grid.shape, cells),

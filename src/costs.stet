@@ -1,17 +1,22 @@
-// The stated cost of a placement: its displacement, plus a price for each lost pair of neighbors.
+// The stated cost of a placement: its displacement, plus a price for each lost pair of neighbors
+// and another for each stray.
 import ./geometry { center_of, squared_gap }
+import ./groups { Groups, stray_count }
 import ./neighbors { Pair, are_pairs_of, is_lost, lost_count }
-import ./placements { displacement }
+import ./placements { Item, displacement }
 import ./shapes { Cell, Point, Shape, squared_distance }
 
 // In the units of displacement, where moving an item one cell from its target costs 1,000,000.
 pub type PairCost = Int where it >= 0
+pub type StrayCost = PairCost
 
 pub type Costs {
   pub readonly shape: Shape,
+  pub readonly items: List<Item>,
   pub readonly targets: List<Point>,
   pub readonly pairs: List<Pair>,
   pub readonly lost_pair_cost: PairCost,
+  pub readonly stray_cost: StrayCost,
   // The pairs that each item is in, so that a move is priced without looking at all the others.
   pairs_of: List<List<Pair>>,
 }
@@ -21,10 +26,18 @@ pub type Costs {
 
 spec fn involves(pair: Pair, item: Int) -> Bool { pair.0 == item or pair.1 == item }
 
-pub fn Costs.new(shape: Shape, targets: [Point], pairs: [Pair], lost_pair_cost: PairCost) -> Costs {
+pub fn Costs.new(
+  shape: Shape,
+  items: [Item],
+  targets: [Point],
+  pairs: [Pair],
+  lost_pair_cost: PairCost,
+  stray_cost: StrayCost,
+) -> Costs {
   proved require are_pairs_of(targets.size, pairs)
   claim result.shape == shape, result.targets == targets, result.pairs == pairs
-  claim result.lost_pair_cost == lost_pair_cost
+  claim identical(result.items, items)
+  claim result.lost_pair_cost == lost_pair_cost, result.stray_cost == stray_cost
 
   var pairs_of = List.filled(targets.size, List<Pair>())
   for pair in pairs {
@@ -32,10 +45,14 @@ pub fn Costs.new(shape: Shape, targets: [Point], pairs: [Pair], lost_pair_cost: 
     pairs_of[pair.1].push(pair)
   }
 
-  Costs { shape, targets, pairs, lost_pair_cost, pairs_of }
+  Costs { shape, items, targets, pairs, lost_pair_cost, stray_cost, pairs_of }
 }
 
 pub spec fn Costs.stated(self, cells: [Cell]) -> Int {
+  @without_strays(cells) + @stray_cost * stray_count(@items, @shape, cells)
+}
+
+pub spec fn Costs.without_strays(self, cells: [Cell]) -> Int {
   displacement(@shape, @targets, cells) + @lost_pair_cost * lost_count(@shape, cells, @pairs)
 }
 
@@ -51,14 +68,17 @@ pub fn Costs.total(self, cells: [Cell]) -> i128 {
     moved += squared_distance(@targets[item], @shape.center(cell))
   }
 
-  moved + i128(@lost_pair_cost) * @pairs.count(pair => is_lost(@shape, cells, pair))
+  lost = @pairs.count(pair => is_lost(@shape, cells, pair))
+  strays = Groups.of(@items, @shape, cells).strays(@items, cells)
+  moved + i128(@lost_pair_cost) * lost + i128(@stray_cost) * strays.size
 }
 
-// Puts one item in a cell, whether or not that's vacant, and returns how much the cost rose.
+// Puts one item in a cell, whether or not that's vacant, and returns how much the cost rose,
+// apart from strays.
 pub fn Costs.move(self, edit cells: List<Cell>, item: Size, to: Cell) -> i128 {
   require cells.size == @targets.size, item < cells.size
   claim cells == (old cells).with_item_at(item, to)
-  claim result == @stated(cells) - @stated(old cells)
+  claim result == @without_strays(cells) - @without_strays(old cells)
 
   before = @share(cells, item)
   cells[item] = to
@@ -84,7 +104,7 @@ proof fn only_its_share_changes(costs: Costs, cells: [Cell], item: Int, to: Cell
   require cells.size == costs.targets.size, 0 <= item < cells.size
 
   spec moved = cells.with_item_at(item, to)
-  claim costs.stated(moved) - costs.stated(cells)
+  claim costs.without_strays(moved) - costs.without_strays(cells)
     == costs.stated_share(moved, item) - costs.stated_share(cells, item)
 
   only_its_pairs_change(costs.shape, cells, costs.pairs, item, to)
@@ -112,10 +132,14 @@ proof fn only_its_pairs_change(shape: Shape, cells: [Cell], pairs: [Pair], item:
   }
 }
 
-// If the cost falls and the displacement doesn't, no more pairs can be lost than before.
-pub proof fn savings_come_from_pairs(costs: Costs, before: [Cell], after: [Cell]) {
+// If the cost falls and the displacement doesn't, the two priced terms together can't have risen.
+pub proof fn savings_come_from_prices(costs: Costs, before: [Cell], after: [Cell]) {
   require displacement(costs.shape, costs.targets, before)
     <= displacement(costs.shape, costs.targets, after)
   require after == before or costs.stated(after) < costs.stated(before)
-  claim lost_count(costs.shape, after, costs.pairs) <= lost_count(costs.shape, before, costs.pairs)
+  claim costs.stated(after) - displacement(costs.shape, costs.targets, after)
+    <= costs.stated(before) - displacement(costs.shape, costs.targets, before)
+  claim if costs.stray_cost == 0 {
+    lost_count(costs.shape, after, costs.pairs) <= lost_count(costs.shape, before, costs.pairs)
+  }
 }

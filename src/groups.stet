@@ -14,6 +14,12 @@ pub spec fn is_stray(items: [Item], shape: Shape, cells: [Cell], item: Int) -> B
     and not is_in_main_piece(shape, region_of(items, cells, group), cells[item])
 }
 
+pub spec fn stray_count(items: [Item], shape: Shape, cells: [Cell]) -> Int {
+  opaque
+
+  range_list(0, items.size).count(item => is_stray(items, shape, cells, item))
+}
+
 // The pieces of each group.
 pub type Groups { pieces: Map<Text, Pieces> }
 
@@ -36,4 +42,20 @@ pub fn Groups.strays(self, items: [Item], cells: [Cell]) -> List<Int> {
   }
 
   strays
+}
+
+// Follows a trade between two cells, given the groups that were in them, and returns how much the
+// number of strays rose.
+pub fn Groups.trade(edit self, a: Cell, b: Cell, first: Text?, second: Text?) -> Int {
+  var rise = @trade_in(first, a, b)
+  if second != first { rise += @trade_in(second, a, b) }
+  rise
+}
+
+fn Groups.trade_in(edit self, group: Text?, a: Cell, b: Cell) -> Int {
+  name = group else return 0
+  edit pieces = @pieces[name]
+  before = pieces.stray_count()
+  pieces.trade(a, b)
+  pieces.stray_count() - before
 }

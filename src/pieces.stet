@@ -42,7 +42,12 @@ spec fn starts_main_piece(shape: Shape, region: [Cell], first: Int) -> Bool {
 // A piece is known by one of its cells.
 type Piece { start: Cell, size: Size }
 
-pub type Pieces { piece_of: Map<Cell, Piece>, main: Piece }
+pub type Pieces {
+  pub readonly shape: Shape,
+  pub readonly region: List<Cell>,
+  piece_of: Map<Cell, Piece>,
+  main: Piece,
+}
 
 pub fn Pieces.of(shape: Shape, region: [Cell]) -> Pieces {
   require not region.is_empty()
@@ -57,7 +62,7 @@ pub fn Pieces.of(shape: Shape, region: [Cell]) -> Pieces {
     if piece.size > main.size { main = piece }
   }
 
-  Pieces { piece_of, main }
+  Pieces { shape, region, piece_of, main }
 }
 
 // Returns the cells that are joined to the start, and takes them out of `unreached`.
@@ -77,3 +82,14 @@ fn take_piece(shape: Shape, start: Cell, edit unreached: Set<Cell>) -> List<Cell
 }
 
 pub fn Pieces.is_in_main(self, cell: Cell) -> Bool { @piece_of.get(cell) == @main }
+
+pub fn Pieces.stray_count(self) -> Size { @region.size - @main.size }
+
+// Whichever of the region's items are in these two cells each go to the other.
+pub fn Pieces.trade(edit self, a: Cell, b: Cell) {
+  self = Pieces.of(@shape, @region.map(cell => traded(cell, a, b)))
+}
+
+fn traded(cell: Cell, a: Cell, b: Cell) -> Cell {
+  if cell == a { b } else if cell == b { a } else { cell }
+}

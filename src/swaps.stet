@@ -2,12 +2,14 @@
 import ./costs { Costs }
 import ./geometry { are_touching }
 import ./grids { Grid }
+import ./groups { Groups }
 import ./neighbors { Pair, are_apart, is_lost }
 import ./placements { Item, is_placement }
 import ./shapes { Cell, Shape, sides_lead_to_touching_cells }
 
-// A placement that can also say who holds a cell.
-type Board { cells: List<Cell>, holders: Map<Cell, Size> }
+// A placement that can also say who holds a cell. Its groups are only kept up to date if strays
+// have a price.
+type Board { cells: List<Cell>, holders: Map<Cell, Size>, groups: Groups }
 
 spec fn Board.is_valid(self, items: [Item], grid: Grid) -> Bool {
   is_placement(items, grid, @cells)
@@ -99,7 +101,7 @@ pub fn rejoin_neighbors(items: [Item], grid: Grid, costs: Costs, start: [Cell]) 
     }
   }
 
-  var board = Board.of(start)
+  var board = Board.of(items, grid.shape, start)
   loop {
     decreases costs.stated(board.cells)
 
@@ -107,10 +109,10 @@ pub fn rejoin_neighbors(items: [Item], grid: Grid, costs: Costs, start: [Cell]) 
   }
 }
 
-fn Board.of(cells: [Cell]) -> Board {
+fn Board.of(items: [Item], shape: Shape, cells: [Cell]) -> Board {
   var holders = Map<Cell, Size>()
   for item, cell in cells { holders[cell] = item }
-  Board { cells, holders }
+  Board { cells, holders, groups: Groups.of(items, shape, cells) }
 }
 
 // Tries once to join each lost pair, and returns whether it swapped anything.
@@ -205,6 +207,12 @@ fn Board.try_swap(
   var rise = costs.move(edit @cells, mover, to)
   if holder is some(other) { rise += costs.move(edit @cells, other, from) }
   prove @cells == after_swap(old @cells, mover, to)
+  if costs.stray_cost > 0 {
+    other_group = if holder is some(other) { items[other].group } else { none }
+    rise += i128(costs.stray_cost) * @groups.trade(from, to, items[mover].group, other_group)
+    if rise >= 0 { _ = @groups.trade(from, to, items[mover].group, other_group) }
+  }
+
   if rise >= 0 {
     @cells[mover] = from
     if holder is some(other) { @cells[other] = to }

@@ -24,7 +24,7 @@ fn random_request(seed: u32, side: Size, max_items: Size) -> Request {
     }
   }
 
-  options = Options {
+  var options = Options {
     y_axis: if rng.chance(0.5) { :up } else { :down },
     evenness: [0.0, 0.3, 1.0][rng.below(3)],
     lost_pair_cost: [0, 1_000_000, 4_000_000, Int.max_value()][rng.below(4)],
@@ -33,6 +33,7 @@ fn random_request(seed: u32, side: Size, max_items: Size) -> Request {
   // One group is the commonest, so that it can surround the others.
   groups: List<Text?> = [none, "", "west", "east", "east", "east", "east", "east"]
   for edit item in items { item.group = groups[rng.below(groups.size)] }
+  options.stray_cost = [0, 0, 1, 1_000_000, 5_000_000, 100_000_000, Int.max_value()][rng.below(7)]
 
   Request { items, grid: Grid { shape, cells: Set.of(cells) }, neighbors, options }
 }
@@ -82,8 +83,13 @@ fn Request.displacement(self, targets: [Point], cells: [Cell]) -> Int {
   total
 }
 
+fn Request.penalties(self, cells: [Cell]) -> i128 {
+  i128(@options.lost_pair_cost) * @lost(cells).size
+    + i128(@options.stray_cost) * @strays(cells).size
+}
+
 fn Request.cost(self, targets: [Point], cells: [Cell]) -> i128 {
-  i128(@options.lost_pair_cost) * @lost(cells).size + @displacement(targets, cells)
+  @penalties(cells) + @displacement(targets, cells)
 }
 
 fn Request.every_placement(self) -> List<List<Cell>> {
@@ -152,6 +158,7 @@ test "the cells, the report and the costs are as the spec says" (seed: u32) {
   expect layout.cost == request.cost(layout.targets, layout.cells)
   expect layout.cost_before_swaps == request.cost(layout.targets, layout.cells_before_swaps)
   expect layout.cost <= layout.cost_before_swaps
+  expect request.penalties(layout.cells) <= request.penalties(layout.cells_before_swaps)
 }
 
 test "lost pairs are listed in the order in which they were first given" (seed: u32) {
@@ -250,8 +257,18 @@ test "pins, groups and neighbors never shift a target" (seed: u32) {
   expect Request { ..request, items, neighbors: [] }.layout().targets == request.layout().targets
 }
 
-test "groups change nothing but the outlines and the strays" (seed: u32) {
+test "groups and their price never change the targets or the cells before the swaps" (seed: u32) {
   request = random_request(seed, 6, 36)
+  items = request.items.map(item => Item { ..item, group: none })
+  plain =
+    Request { ..request, items, options: Options { ..request.options, stray_cost: 0 } }.layout()
+  layout = request.layout()
+  expect layout.targets == plain.targets and layout.cells_before_swaps == plain.cells_before_swaps
+}
+
+test "at a stray cost of 0, groups change nothing but the outlines and the strays" (seed: u32) {
+  var request = random_request(seed, 6, 36)
+  request.options.stray_cost = 0
   items = request.items.map(item => Item { ..item, group: none })
   expect Request { ..request, items }.layout()
     == Layout { ..request.layout(), outlines: [], strays: [] }

@@ -1,12 +1,17 @@
 // Cases of groups that are in several pieces.
-import tilegrid { Cell, Grid, Item, Layout, Options, Pair, Shape }
+import tilegrid { Cell, Grid, Item, Layout, Options, Pair, Shape, StrayCost }
 
 fn group_of(letter: Str) -> Text? {
   if letter == "-" { none } else { letter }
 }
 
 // Arranges a row of squares, where each item starts on its target. A letter is an item's group.
-fn in_a_row(letters: Str, neighbors: [Pair] = [], pinned: [Int] = []) -> Layout {
+fn in_a_row(
+  letters: Str,
+  stray_cost: StrayCost = 0,
+  neighbors: [Pair] = [],
+  pinned: [Int] = [],
+) -> Layout {
   groups = letters.words().list()
   items = List.filled_by(groups.size, i => Item {
     x: F64(i),
@@ -15,7 +20,7 @@ fn in_a_row(letters: Str, neighbors: [Pair] = [], pinned: [Int] = []) -> Layout 
     group: group_of(groups[i]),
   })
 
-  options = Options { evenness: 0.0 }
+  options = Options { evenness: 0.0, stray_cost }
   tilegrid.arrange(items, Grid.rectangle(:square, items.size, 1), neighbors, options)
 }
 
@@ -33,7 +38,7 @@ test "an item with no group is never a stray, and joins nothing" {
 }
 
 test "the strays are those of the final cells" {
-  layout = in_a_row("A A -", [(0, 2)], [0])
+  layout = in_a_row("A A -", 0, [(0, 2)], [0])
   expect columns(layout) == [0, 2, 1] and layout.lost_neighbors.is_empty()
   expect layout.strays == [1] and layout.cost == 2_000_000
 }
@@ -49,4 +54,17 @@ test "cells are only joined where they share a side" {
 
   expect tilegrid.arrange(items, Grid.rectangle(shape, 2, 2)).strays
     == if shape is :square { [2, 3] } else { [3] }
+}
+
+test "a pair stays lost if joining it would cut a group in two at a higher price" {
+  layout = in_a_row("A A -", 10_000_000, [(0, 2)], [0])
+  expect columns(layout) == [0, 1, 2] and layout.lost_neighbors == [(0, 2)]
+  expect layout.strays.is_empty() and layout.cost == 4_000_000
+}
+
+test "a group that pins keep apart is reported, at any price" {
+  price = 4_611_686_018_427_387_904
+  layout = in_a_row("A - A", price, pinned: [0, 2])
+  expect columns(layout) == [0, 1, 2] and layout.strays == [2]
+  expect layout.cost_before_swaps == price and layout.cost == price
 }
