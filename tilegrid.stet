@@ -19,7 +19,7 @@ import ./src/problems {
   can_be_placed, check_items, check_neighbors, is_first_item_problem, is_first_pair_problem,
 }
 import ./src/shapes
-import ./src/swaps { is_joining_swap, rejoin_neighbors }
+import ./src/swaps { is_joining_swap, rejoin }
 import ./src/targets as aiming { find_targets, positions_of, screen_positions }
 
 pub type BadPicture = grids.BadPicture
@@ -206,7 +206,7 @@ pub fn arrange(
   targets = find_targets(items, grid, options.y_axis, options.evenness)
   cells_before_swaps = assign(items, grid, targets, screen_positions(items, options.y_axis))
   costs = Costs.new(grid.shape, items, targets, pairs, options.lost_pair_cost, options.stray_cost)
-  cells = rejoin_neighbors(items, grid, costs, cells_before_swaps)
+  cells = rejoin(items, grid, costs, cells_before_swaps)
 
   // The displacement was already the least, so whatever the swaps saved came from the priced terms.
   proof savings_come_from_prices(costs, cells_before_swaps, cells)

@@ -21,7 +21,7 @@ pub spec fn stray_count(items: [Item], shape: Shape, cells: [Cell]) -> Int {
 }
 
 // The pieces of each group.
-pub type Groups { pieces: Map<Text, Pieces> }
+pub type Groups { pub readonly pieces: Map<Text, Pieces> }
 
 pub fn Groups.of(items: [Item], shape: Shape, cells: [Cell]) -> Groups {
   var regions = Map<Text, List<Cell>>()

@@ -83,6 +83,19 @@ fn take_piece(shape: Shape, start: Cell, edit unreached: Set<Cell>) -> List<Cell
 
 pub fn Pieces.is_in_main(self, cell: Cell) -> Bool { @piece_of.get(cell) == @main }
 
+// Returns the cells that touch a cell of the main piece, which can be in that piece themselves.
+pub fn Pieces.beside_main(self) -> List<Cell> {
+  var beside = Set<Cell>()
+  for cell in @region {
+    if not @is_in_main(cell) { continue }
+    for side in 0..@shape.side_count() {
+      if @shape.across(cell, side) is some(next) { beside.add(next) }
+    }
+  }
+
+  beside.keys()
+}
+
 pub fn Pieces.stray_count(self) -> Size { @region.size - @main.size }
 
 // Whichever of the region's items are in these two cells each go to the other.

@@ -1,4 +1,4 @@
-// Brings separated neighbors back together, by swaps that each lower the stated cost.
+// Brings separated neighbors and groups back together, by swaps that each lower the stated cost.
 import ./costs { Costs }
 import ./geometry { are_touching }
 import ./grids { Grid }
@@ -86,8 +86,9 @@ spec fn is_settled(items: [Item], grid: Grid, costs: Costs, cells: [Cell], pair:
       and is_stuck(items, grid, costs, cells, pair.1, pair.0))
 }
 
-// Swaps until no lost pair can be joined at a lower cost by moving one of its items.
-pub fn rejoin_neighbors(items: [Item], grid: Grid, costs: Costs, start: [Cell]) -> List<Cell> {
+// Swaps until no item of a lost pair can move beside the other at a lower cost, and if strays have
+// a price, until none of them can move beside its main piece at a lower cost either.
+pub fn rejoin(items: [Item], grid: Grid, costs: Costs, start: [Cell]) -> List<Cell> {
   proved require is_placement(items, grid, start), costs.targets.size == items.size
   claim is_placement(items, grid, result)
   claim result == start or costs.stated(result) < costs.stated(start)
@@ -105,7 +106,9 @@ pub fn rejoin_neighbors(items: [Item], grid: Grid, costs: Costs, start: [Cell]) 
   loop {
     decreases costs.stated(board.cells)
 
-    if not board.sweep(items, grid, costs) { return board.cells }
+    has_joined = board.sweep_pairs(items, grid, costs)
+    has_gathered = costs.stray_cost > 0 and board.sweep_strays(items, grid, costs)
+    if not has_joined and not has_gathered { return board.cells }
   }
 }
 
@@ -116,7 +119,7 @@ fn Board.of(items: [Item], shape: Shape, cells: [Cell]) -> Board {
 }
 
 // Tries once to join each lost pair, and returns whether it swapped anything.
-fn Board.sweep(edit self, items: [Item], grid: Grid, costs: Costs) -> Bool {
+fn Board.sweep_pairs(edit self, items: [Item], grid: Grid, costs: Costs) -> Bool {
   proved require @is_valid(items, grid), costs.targets.size == items.size
   claim @is_valid(items, grid)
   claim if result { costs.stated(@cells) < costs.stated(old @cells) } else { @cells == old @cells }
@@ -176,6 +179,28 @@ fn Board.join(
     }
   } by {
     sides_lead_to_touching_cells(grid.shape, @cells[partner], to)
+  }
+
+  false
+}
+
+// Tries once to bring in each stray, and returns whether it swapped anything.
+fn Board.sweep_strays(edit self, items: [Item], grid: Grid, costs: Costs) -> Bool {
+  var has_swapped = false
+  for item in 0..items.size {
+    if @gather(items, grid, costs, item) { has_swapped = true }
+  }
+
+  has_swapped
+}
+
+// If the mover is a stray, tries it in each cell beside its main piece, and returns whether one of
+// those swaps was made.
+fn Board.gather(edit self, items: [Item], grid: Grid, costs: Costs, mover: Size) -> Bool {
+  group = items[mover].group else return false
+  if @groups.pieces[group].is_in_main(@cells[mover]) { return false }
+  for to in @groups.pieces[group].beside_main() {
+    if @try_swap(items, grid, costs, mover, to) { return true }
   }
 
   false

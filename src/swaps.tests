@@ -20,8 +20,7 @@ fn rejoined(
 
   targets = start.map(cell => Shape.square.center(cell))
   costs = Costs.new(:square, items, targets, [(0, start.size - 1)], lost_pair_cost, 0)
-  rejoin_neighbors(items, Grid.from_picture(:square, picture), costs, start)
-    .map(cell => Int(cell.column))
+  rejoin(items, Grid.from_picture(:square, picture), costs, start).map(cell => Int(cell.column))
 }
 
 test "a swap is made if it lowers the cost, and not if it only matches it" {

@@ -197,14 +197,33 @@ test "each group has an outline around its cells, with a clockwise ring for each
   }
 }
 
+fn after_swap(cells: [Cell], mover: Int, to: Cell) -> List<Cell> {
+  var swapped = cells.map(cell => if cell == to { cells[mover] } else { cell })
+  swapped[mover] = to
+  swapped
+}
+
 test "no swap is left that would join a lost pair at a lower cost" (seed: u32) {
   request = random_request(seed, 4, 12)
   layout = request.layout()
   for (mover, partner) in layout.lost_neighbors.flat_map(((a, b)) => [(a, b), (b, a)]) {
     for to in request.grid.cells {
       if not request.touch(to, layout.cells[partner]) { continue }
-      var swapped = layout.cells.map(cell => if cell == to { layout.cells[mover] } else { cell })
-      swapped[mover] = to
+      swapped = after_swap(layout.cells, mover, to)
+      if request.allows(swapped) { expect request.cost(layout.targets, swapped) >= layout.cost }
+    }
+  }
+}
+
+test "if strays have a price, no swap is left that would bring one in at a lower cost" (seed: u32) {
+  var request = random_request(seed, 5, 25)
+  request.options.stray_cost = each(1, 1_500_000, 100_000_000)
+  layout = request.layout()
+  for stray in request.strays(layout.cells) {
+    main = request.main_piece(request.items[stray].group else panic("it's a stray"), layout.cells)
+    for to in request.grid.cells {
+      if not main.any(cell => request.touch(cell, to)) { continue }
+      swapped = after_swap(layout.cells, stray, to)
       if request.allows(swapped) { expect request.cost(layout.targets, swapped) >= layout.cost }
     }
   }
