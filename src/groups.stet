@@ -59,3 +59,12 @@ fn Groups.trade_in(edit self, group: Text?, a: Cell, b: Cell) -> Int {
   pieces.trade(a, b)
   pieces.stray_count() - before
 }
+
+// Returns a lower bound on what `trade` would return, far more quickly.
+pub fn Groups.least_rise(self, a: Cell, b: Cell, first: Text?, second: Text?) -> Int {
+  if first == second { 0 } else { @least_rise_in(first, a, b) + @least_rise_in(second, a, b) }
+}
+
+fn Groups.least_rise_in(self, group: Text?, a: Cell, b: Cell) -> Int {
+  if group is some(name) { @pieces[name].least_rise(a, b) } else { 0 }
+}

@@ -47,22 +47,25 @@ pub type Pieces {
   pub readonly region: List<Cell>,
   piece_of: Map<Cell, Piece>,
   main: Piece,
+  // The size of the largest other piece.
+  runner_up: Size,
 }
 
 pub fn Pieces.of(shape: Shape, region: [Cell]) -> Pieces {
   require not region.is_empty()
 
   var unreached = Set.of(region), piece_of = Map<Cell, Piece>()
-  var main = Piece { start: region[0], size: 0 }
+  var main = Piece { start: region[0], size: 0 }, runner_up: Size = 0
   for start in region {
     if not unreached.has(start) { continue }
     cells = take_piece(shape, start, edit unreached)
     piece = Piece { start, size: cells.size }
     for cell in cells { piece_of[cell] = piece }
+    runner_up = max(runner_up, min(piece.size, main.size))
     if piece.size > main.size { main = piece }
   }
 
-  Pieces { shape, region, piece_of, main }
+  Pieces { shape, region, piece_of, main, runner_up }
 }
 
 // Returns the cells that are joined to the start, and takes them out of `unreached`.
@@ -100,7 +103,37 @@ pub fn Pieces.stray_count(self) -> Size { @region.size - @main.size }
 
 // Whichever of the region's items are in these two cells each go to the other.
 pub fn Pieces.trade(edit self, a: Cell, b: Cell) {
-  self = Pieces.of(@shape, @region.map(cell => traded(cell, a, b)))
+  region = @region.map(cell => traded(cell, a, b))
+
+  // A trade inside the region leaves the same pieces, but it could decide a tie.
+  if @piece_of.has(a) and @piece_of.has(b) and @runner_up < @main.size {
+    @region = region
+  } else {
+    self = Pieces.of(@shape, region)
+  }
+}
+
+// Returns a lower bound on how much that trade would raise the number of strays. It only looks
+// around the two cells, so it supposes that no piece is cut in two.
+pub fn Pieces.least_rise(self, a: Cell, b: Cell) -> Int {
+  if @piece_of.has(a) == @piece_of.has(b) { return 0 }
+  (from, to) = if @piece_of.has(a) { (a, b) } else { (b, a) }
+  left = @piece_of[from]
+  around = @pieces_around(to, from)
+  joined = around.sum(piece => piece.size) + Int(not around.has(left))
+  untouched = if left == @main { max(@main.size - 1, @runner_up) } else { @main.size }
+  @main.size - max(joined, untouched)
+}
+
+// Returns each piece that touches the cell, other than by the one that's being left.
+fn Pieces.pieces_around(self, cell: Cell, leaving: Cell) -> List<Piece> {
+  var around = List<Piece>()
+  for side in 0..@shape.side_count() {
+    next = @shape.across(cell, side) else continue
+    if next != leaving and @piece_of.get(next) is some(piece) { around.push_unique(piece) }
+  }
+
+  around
 }
 
 fn traded(cell: Cell, a: Cell, b: Cell) -> Cell {

@@ -195,11 +195,18 @@ fn Board.sweep_strays(edit self, items: [Item], grid: Grid, costs: Costs) -> Boo
 }
 
 // If the mover is a stray, tries it in each cell beside its main piece, and returns whether one of
-// those swaps was made.
+// those swaps was made. It tries the most promising first, which keeps most items where they were.
 fn Board.gather(edit self, items: [Item], grid: Grid, costs: Costs, mover: Size) -> Bool {
   group = items[mover].group else return false
   if @groups.pieces[group].is_in_main(@cells[mover]) { return false }
+  var hopes = List<(i128, Cell)>()
   for to in @groups.pieces[group].beside_main() {
+    if @least_rise(items, grid, costs, mover, to) is some(rise) and rise < 0 {
+      hopes.push((rise, to))
+    }
+  }
+
+  for (_, to) in hopes.sorted_by(hope => hope.0) {
     if @try_swap(items, grid, costs, mover, to) { return true }
   }
 
@@ -222,29 +229,60 @@ fn Board.try_swap(
   claim result == is_good_swap(items, grid, costs, old @cells, mover, to)
   claim if result { @cells == after_swap(old @cells, mover, to) }
 
+  if (@least_rise(items, grid, costs, mover, to) else return false) >= 0 { return false }
+
   from = @cells[mover]
-  holder = @holders.get(to)
-  prove @cells.find(to) == holder
-  prove after_swap(@cells, mover, to)[mover] == to
-  if items[mover].pin is not none or not grid.cells.has(to) { return false }
-  if holder is some(other) and items[other].pin is not none { return false }
-
-  var rise = costs.move(edit @cells, mover, to)
-  if holder is some(other) { rise += costs.move(edit @cells, other, from) }
-  prove @cells == after_swap(old @cells, mover, to)
   if costs.stray_cost > 0 {
-    other_group = if holder is some(other) { items[other].group } else { none }
-    rise += i128(costs.stray_cost) * @groups.trade(from, to, items[mover].group, other_group)
-    if rise >= 0 { _ = @groups.trade(from, to, items[mover].group, other_group) }
+    (first, second) = (items[mover].group, @group_at(items, to))
+    rise = @rise_without_strays(costs, mover, to)
+    if rise + i128(costs.stray_cost) * @groups.trade(from, to, first, second) >= 0 {
+      _ = @groups.trade(from, to, first, second)
+      return false
+    }
   }
 
-  if rise >= 0 {
-    @cells[mover] = from
-    if holder is some(other) { @cells[other] = to }
-    return false
+  if @holders.get(to) is some(other) {
+    @cells[other] = from
+    @holders[from] = other
+  } else {
+    _ = @holders.swap_remove(from)
   }
 
-  if holder is some(other) { @holders[from] = other } else { _ = @holders.swap_remove(from) }
+  @cells[mover] = to
   @holders[to] = mover
   true
 }
+
+// Returns a lower bound on how much a swap would raise the cost, or none if the rules forbid it.
+// The bound is exact if strays are free. Otherwise it spares most swaps a search of two groups.
+fn Board.least_rise(
+  edit self,
+  items: [Item],
+  grid: Grid,
+  costs: Costs,
+  mover: Size,
+  to: Cell,
+) -> i128? {
+  if items[mover].pin is not none or not grid.cells.has(to) { return none }
+  if @holders.get(to) is some(other) and items[other].pin is not none { return none }
+
+  rise = @rise_without_strays(costs, mover, to)
+  if costs.stray_cost == 0 { return rise }
+  strays = @groups.least_rise(@cells[mover], to, items[mover].group, @group_at(items, to))
+  rise + i128(costs.stray_cost) * strays
+}
+
+// Prices a swap by making it, and then takes it back.
+fn Board.rise_without_strays(edit self, costs: Costs, mover: Size, to: Cell) -> i128 {
+  from = @cells[mover]
+  var rise = costs.move(edit @cells, mover, to)
+  if @holders.get(to) is some(other) {
+    rise += costs.move(edit @cells, other, from)
+    @cells[other] = to
+  }
+
+  @cells[mover] = from
+  rise
+}
+
+fn Board.group_at(self, items: [Item], cell: Cell) -> Text? { items[try @holders.get(cell)].group }

@@ -1,5 +1,7 @@
 // Cases of groups that are in several pieces.
 import tilegrid { Cell, Grid, Item, Layout, Options, Pair, Shape, StrayCost }
+import ./classes { classes, unmoved_count }
+import ./rings { twice_the_area }
 
 fn group_of(letter: Str) -> Text? {
   if letter == "-" { none } else { letter }
@@ -101,4 +103,19 @@ test "a stray can move to a vacant cell but not into a gap, even if lost pairs a
   options = Options { evenness: 0.0, lost_pair_cost: 0, stray_cost: Int.max_value() }
   expect columns(tilegrid.arrange(items, Grid.from_picture(:square, "###"), [], options)) == [0, 1]
   expect tilegrid.arrange(items, Grid.from_picture(:square, "#.#"), [], options).strays == [1]
+}
+
+test "nine overlapping classes each end in one piece, and a full sheet barely changes" {
+  (shape, side) =
+    each((Shape.square, 20), (:hex_rows, 20), (:hex_columns, 20), (:square, 22), (:square, 30))
+  options = Options { stray_cost: 100_000_000 }
+  layout = tilegrid.arrange(classes(400), Grid.rectangle(shape, side, side), [], options)
+  expect layout.strays.is_empty()
+  if side == 20 { expect unmoved_count(layout) >= 300 }
+}
+
+test "without a price, those classes are left in 35 pieces" {
+  layout = tilegrid.arrange(classes(400), Grid.rectangle(:square, 20, 20))
+  expect layout.strays.size == 30
+  expect layout.outlines.sum(outline => outline.rings.count(ring => twice_the_area(ring) > 0)) == 35
 }
