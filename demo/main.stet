@@ -37,7 +37,7 @@ fn arrange_states(grid: Grid) -> Layout {
     group: state.region,
   })
 
-  tilegrid.arrange(items, grid, borders(), Options { y_axis: :up })
+  tilegrid.arrange(items, grid, borders(), Options { y_axis: :up, stray_cost: 100_000_000 })
 }
 
 fn chosen_shape() -> Shape? {

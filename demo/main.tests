@@ -23,3 +23,8 @@ test "directions are recognizable, and most borders are kept" {
     }
   }
 }
+
+test "only Alaska and Hawaii are cut off from their region" {
+  layout = arrange_states(Grid.from_picture(each(Shape.all), outline_of_the_country))
+  expect layout.strays.map(stray => states[stray].code) == ["AK", "HI"]
+}
