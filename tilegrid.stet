@@ -8,7 +8,7 @@ import ./src/bounds { have_finite_gaps, keep_their_order }
 import ./src/costs as pricing { Costs, savings_come_from_prices }
 import ./src/geometry { are_touching }
 import ./src/grids
-import ./src/groups { Groups, is_stray, stray_count }
+import ./src/groups { find_strays, is_stray, stray_count }
 import ./src/neighbors as pairing {
   are_in_given_order, are_pairs_of, distinct_pairs, lost_count, lost_pairs,
   lost_pairs_keep_their_order,
@@ -19,7 +19,7 @@ import ./src/problems {
   can_be_placed, check_items, check_neighbors, is_first_item_problem, is_first_pair_problem,
 }
 import ./src/shapes
-import ./src/swaps { is_joining_swap, rejoin }
+import ./src/swaps { is_gathering_swap, is_joining_swap, rejoin }
 import ./src/targets as aiming { find_targets, positions_of, screen_positions }
 
 pub type BadPicture = grids.BadPicture
@@ -162,6 +162,20 @@ pub fn arrange(
     }
   }
 
+  // If strays have a price, it also goes on until none can move beside its main piece for less.
+  claim if succeeds and options.stray_cost > 0 {
+    every stray in result.strays {
+      every other: List<Cell> {
+        if is_placement(items, grid, other)
+            and is_gathering_swap(items, grid.shape, stray, result.cells, other) {
+          result.cost
+            <= displacement(grid.shape, result.targets, other)
+              + penalties(items, grid.shape, distinct_pairs(neighbors), options, other)
+        }
+      }
+    }
+  }
+
   // Swapping never raises the two priced terms together.
   claim if succeeds {
     penalties(items, grid.shape, distinct_pairs(neighbors), options, result.cells)
@@ -214,7 +228,7 @@ pub fn arrange(
   Layout {
     outlines: outline_groups(items, grid.shape, cells),
     lost_neighbors: lost_pairs(grid.shape, cells, pairs),
-    strays: Groups.of(items, grid.shape, cells).strays(items, cells),
+    strays: find_strays(items, grid.shape, cells),
     cost: costs.total(cells),
     cost_before_swaps: costs.total(cells_before_swaps),
     cells,

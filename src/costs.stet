@@ -1,9 +1,9 @@
 // The stated cost of a placement: its displacement, plus a price for each lost pair of neighbors
 // and another for each stray.
 import ./geometry { center_of, squared_gap }
-import ./groups { Groups, stray_count }
+import ./groups { find_strays, stray_count }
 import ./neighbors { Pair, are_pairs_of, is_lost, lost_count }
-import ./placements { Item, displacement }
+import ./placements { Item, are_distinct, displacement }
 import ./shapes { Cell, Point, Shape, squared_distance }
 
 // In the units of displacement, where moving an item one cell from its target costs 1,000,000.
@@ -49,6 +49,8 @@ pub fn Costs.new(
 }
 
 pub spec fn Costs.stated(self, cells: [Cell]) -> Int {
+  claim result >= 0
+
   @without_strays(cells) + @stray_cost * stray_count(@items, @shape, cells)
 }
 
@@ -58,6 +60,7 @@ pub spec fn Costs.without_strays(self, cells: [Cell]) -> Int {
 
 pub fn Costs.total(self, cells: [Cell]) -> i128 {
   require cells.size == @targets.size
+  proved require cells.size == @items.size, are_distinct(cells)
   claim result == @stated(cells)
 
   var moved: i128 = 0
@@ -69,7 +72,7 @@ pub fn Costs.total(self, cells: [Cell]) -> i128 {
   }
 
   lost = @pairs.count(pair => is_lost(@shape, cells, pair))
-  strays = Groups.of(@items, @shape, cells).strays(@items, cells)
+  strays = find_strays(@items, @shape, cells)
   moved + i128(@lost_pair_cost) * lost + i128(@stray_cost) * strays.size
 }
 

@@ -1,11 +1,22 @@
 // Finds the strays, which are the items that lie outside their group's main piece.
-import ./pieces { Pieces, is_in_main_piece }
-import ./placements { Item }
+part proofs/groups
+
+import ./pieces {
+  Pieces, a_trade_moves_two_cells, after_trade, counts_add, is_in_main_piece, outside_count,
+}
+import ./placements { Item, are_distinct }
 import ./shapes { Cell, Shape }
 
 // The cells of a group's items, in the order of those items.
 pub spec fn region_of(items: [Item], cells: [Cell], group: Text) -> [Cell] {
-  range_list(0, min(items.size, cells.size)).filter(i => items[i].group == group).map(i => cells[i])
+  opaque
+
+  members(items, cells.size, group).map(i => cells[i])
+}
+
+// The indexes of those of the first items that are in the group.
+spec fn members(items: [Item], count: Int, group: Text) -> [Int] {
+  range_list(0, min(items.size, count)).filter(i => items[i].group == group)
 }
 
 pub spec fn is_stray(items: [Item], shape: Shape, cells: [Cell], item: Int) -> Bool {
@@ -17,54 +28,143 @@ pub spec fn is_stray(items: [Item], shape: Shape, cells: [Cell], item: Int) -> B
 pub spec fn stray_count(items: [Item], shape: Shape, cells: [Cell]) -> Int {
   opaque
 
+  claim result >= 0
+
   range_list(0, items.size).count(item => is_stray(items, shape, cells, item))
 }
 
-// The pieces of each group.
-pub type Groups { pub readonly pieces: Map<Text, Pieces> }
+// The pieces of each group, in one placement.
+pub type Groups {
+  pub readonly pieces: Map<Text, Pieces>,
+  pub readonly items: ProofOnly<List<Item>>,
+  pub readonly shape: ProofOnly<Shape>,
+  pub readonly cells: ProofOnly<List<Cell>>,
+}
+  claim @cells.size == @items.size
+  claim every item in @items {
+    if item.group is some(group) { @pieces.has(group) }
+  }
+  claim every group, own in @pieces {
+    own.shape == @shape and own.region == region_of(@items, @cells, group)
+  }
 
 pub fn Groups.of(items: [Item], shape: Shape, cells: [Cell]) -> Groups {
+  proved require cells.size == items.size, are_distinct(cells)
+  claim identical(result.items, items), result.shape == shape, result.cells == cells
+
+  var pieces = Map<Text, Pieces>()
+  for group, region in regions_of(items, cells) {
+    proof a_region_has_its_members(items, cells, group)
+    pieces[group] = Pieces.of(shape, region)
+  }
+
+  Groups { pieces, items: proof_only(items), shape: proof_only(shape), cells: proof_only(cells) }
+}
+
+fn regions_of(items: [Item], cells: [Cell]) -> Map<Text, List<Cell>> {
+  proved require cells.size == items.size
+  claim every item in items {
+    if item.group is some(group) { result.has(group) }
+  }
+
+  claim every group, region in result {
+    region.size > 0 and region == region_of(items, cells, group)
+  }
+
   var regions = Map<Text, List<Cell>>()
   for i, item in items {
+    invariant every done in 0..i {
+      if items[done].group is some(group) { regions.has(group) }
+    }
+
+    invariant every group: Text {
+      spec so_far = members(items, i, group).map(member => cells[member])
+      if regions.get(group) is some(region) {
+        region.size > 0 and region == so_far
+      } else {
+        so_far.size == 0
+      }
+    }
+
     if item.group is some(group) { regions.get_or_insert(group, []).push(cells[i]) }
   }
 
-  var pieces = Map<Text, Pieces>()
-  for group, region in regions { pieces[group] = Pieces.of(shape, region) }
-  Groups { pieces }
+  regions
 }
 
 // Returns the strays' indexes, in rising order.
-pub fn Groups.strays(self, items: [Item], cells: [Cell]) -> List<Int> {
+pub fn find_strays(items: [Item], shape: Shape, cells: [Cell]) -> List<Int> {
+  proved require cells.size == items.size, are_distinct(cells)
+  claim result == range_list(0, items.size).filter(item => is_stray(items, shape, cells, item))
+  claim result.size == stray_count(items, shape, cells)
+
+  groups = Groups.of(items, shape, cells)
   var strays = List<Int>()
   for i, item in items {
-    if item.group is some(group) and not @pieces[group].is_in_main(cells[i]) { strays.push(i) }
+    invariant strays == range_list(0, i).filter(done => is_stray(items, shape, cells, done))
+
+    if item.group is some(group) and not groups.pieces[group].is_in_main(cells[i]) {
+      strays.push(i)
+    }
   }
 
   strays
 }
 
+// Whoever is in either cell has one of these groups.
+pub spec fn Groups.are_only(self, a: Cell, b: Cell, first: Text?, second: Text?) -> Bool {
+  every i, cell in @cells {
+    if cell == a or cell == b { @items[i].group == first or @items[i].group == second }
+  }
+}
+
+pub spec fn Groups.rise(self, a: Cell, b: Cell) -> Int {
+  stray_count(@items, @shape, after_trade(@cells, a, b)) - stray_count(@items, @shape, @cells)
+}
+
 // Follows a trade between two cells, given the groups that were in them, and returns how much the
 // number of strays rose.
 pub fn Groups.trade(edit self, a: Cell, b: Cell, first: Text?, second: Text?) -> Int {
-  var rise = @trade_in(first, a, b)
-  if second != first { rise += @trade_in(second, a, b) }
+  proved require @are_only(a, b, first, second)
+  claim identical(@items, old @items), @shape == old @shape, @cells == after_trade(old @cells, a, b)
+  claim result == (old self).rise(a, b)
+
+  proof only_two_groups_change(self, a, b, first, second)
+  var rise = trade_in(edit @pieces, first, a, b)
+  if second != first { rise += trade_in(edit @pieces, second, a, b) }
+  @cells = proof_only(after_trade(@cells, a, b))
   rise
 }
 
-fn Groups.trade_in(edit self, group: Text?, a: Cell, b: Cell) -> Int {
+fn trade_in(edit pieces: Map<Text, Pieces>, group: Text?, a: Cell, b: Cell) -> Int {
+  claim result == rise_in(old pieces, group, a, b)
+  claim every name: Text { pieces.has(name) == (old pieces).has(name) }
+  claim every name, own in pieces {
+    spec was = (old pieces)[name]
+    own.shape == was.shape
+      and own.region == if group == name { after_trade(was.region, a, b) } else { was.region }
+  }
+
   name = group else return 0
-  edit pieces = @pieces[name]
-  before = pieces.stray_count()
-  pieces.trade(a, b)
-  pieces.stray_count() - before
+  edit own = pieces[name]
+  before = own.stray_count()
+  own.trade(a, b)
+  own.stray_count() - before
 }
 
 // Returns a lower bound on what `trade` would return, far more quickly.
 pub fn Groups.least_rise(self, a: Cell, b: Cell, first: Text?, second: Text?) -> Int {
-  if first == second { 0 } else { @least_rise_in(first, a, b) + @least_rise_in(second, a, b) }
+  proved require @are_only(a, b, first, second)
+  claim result <= @rise(a, b)
+
+  proof only_two_groups_change(self, a, b, first, second)
+  var rise = @least_rise_in(first, a, b)
+  if second != first { rise += @least_rise_in(second, a, b) }
+  rise
 }
 
 fn Groups.least_rise_in(self, group: Text?, a: Cell, b: Cell) -> Int {
+  claim result <= rise_in(@pieces, group, a, b)
+
   if group is some(name) { @pieces[name].least_rise(a, b) } else { 0 }
 }

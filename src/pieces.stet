@@ -1,6 +1,9 @@
 // Divides a region into pieces. A region is the cells of one group, in the order of their items.
+part proofs/pieces
+
 import ./geometry { are_touching }
-import ./shapes { Cell, Shape }
+import ./placements { are_distinct }
+import ./shapes { Cell, Shape, sides_lead_to_touching_cells }
 
 pub spec data Walk { cells: List<Cell> }
 
@@ -20,6 +23,8 @@ spec fn leads(shape: Shape, region: [Cell], walk: [Cell], from: Cell, to: Cell) 
 }
 
 spec fn piece_size(shape: Shape, region: [Cell], cell: Cell) -> Int {
+  opaque
+
   region.count(other => are_joined(shape, region, cell, other))
 }
 
@@ -39,6 +44,12 @@ spec fn starts_main_piece(shape: Shape, region: [Cell], first: Int) -> Bool {
   }
 }
 
+pub spec fn outside_count(shape: Shape, region: [Cell]) -> Int {
+  opaque
+
+  region.count(cell => not is_in_main_piece(shape, region, cell))
+}
+
 // A piece is known by one of its cells.
 type Piece { start: Cell, size: Size }
 
@@ -50,17 +61,46 @@ pub type Pieces {
   // The size of the largest other piece.
   runner_up: Size,
 }
+  claim are_distinct(@region)
+  claim every cell: Cell { @piece_of.has(cell) == @region.has(cell) }
+  claim are_true_pieces(@shape, @region, @piece_of)
+  claim is_first_largest(@region, @piece_of, @main, @runner_up)
 
 pub fn Pieces.of(shape: Shape, region: [Cell]) -> Pieces {
-  require not region.is_empty()
+  proved require not region.is_empty(), are_distinct(region)
+  claim result.shape == shape, result.region == region
 
   var unreached = Set.of(region), piece_of = Map<Cell, Piece>()
   var main = Piece { start: region[0], size: 0 }, runner_up: Size = 0
-  for start in region {
+  for at, start in region {
+    invariant every cell: Cell {
+      unreached.has(cell) == (region.has(cell) and not piece_of.has(cell))
+    }
+
+    invariant every done in 0..at { piece_of.has(region[done]) }
+    invariant are_true_pieces(shape, region, piece_of)
+    invariant if at == 0 {
+      piece_of.size == 0 and main.size == 0 and runner_up == 0
+    } else {
+      is_first_largest(region, piece_of, main, runner_up)
+    }
+
     if not unreached.has(start) { continue }
+    spec left = unreached.keys()
+    spec known = piece_of
     cells = take_piece(shape, start, edit unreached)
+    proof a_whole_piece_is_taken(shape, region, known, left, start, cells)
     piece = Piece { start, size: cells.size }
-    for cell in cells { piece_of[cell] = piece }
+    for done, cell in cells {
+      invariant every other: Cell {
+        piece_of.get(other) == if cells[..done].has(other) { some(piece) } else { known.get(other) }
+      }
+
+      piece_of[cell] = piece
+    }
+
+    proof the_pieces_stay_true(shape, region, known, piece, piece_of)
+    proof the_largest_is_kept(region, known, main, runner_up, at, piece, piece_of)
     runner_up = max(runner_up, min(piece.size, main.size))
     if piece.size > main.size { main = piece }
   }
@@ -70,12 +110,38 @@ pub fn Pieces.of(shape: Shape, region: [Cell]) -> Pieces {
 
 // Returns the cells that are joined to the start, and takes them out of `unreached`.
 fn take_piece(shape: Shape, start: Cell, edit unreached: Set<Cell>) -> List<Cell> {
+  proved require unreached.has(start)
+
+  spec left = (old unreached).keys()
+  claim result.has(start), is_taken_from(shape, left, start, result, unreached)
+  claim every cell in result { touches_none(shape, cell, unreached) }
+
   var piece: List<Cell> = [start], done: Size = 0
   unreached.swap_remove(start)
+  proof a_cell_is_joined_to_itself(shape, left, start)
   while done < piece.size {
+    invariant done <= piece.size,
+      piece.has(start),
+      is_taken_from(shape, left, start, piece, unreached)
+    invariant every at in 0..done { touches_none(shape, piece[at], unreached) }
+
+    cell = piece[done]
     for side in 0..shape.side_count() {
-      next = shape.across(piece[done], side) else continue
+      invariant done < piece.size, piece[done] == cell, piece.has(start)
+      invariant is_taken_from(shape, left, start, piece, unreached)
+      invariant every at in 0..done { touches_none(shape, piece[at], unreached) }
+      invariant every tried in 0..side {
+        if shape.across(cell, tried) is some(other) { not unreached.has(other) }
+      }
+
+      next = shape.across(cell, side) else continue
+      proof sides_lead_to_touching_cells(shape, cell, next)
+      proof a_walk_goes_on(shape, left, start, cell, next)
       if unreached.swap_remove(next) { piece.push(next) }
+    }
+
+    prove every other in unreached { not are_touching(shape, cell, other) } by {
+      sides_lead_to_touching_cells(shape, cell, other)
     }
 
     done += 1
@@ -84,29 +150,69 @@ fn take_piece(shape: Shape, start: Cell, edit unreached: Set<Cell>) -> List<Cell
   piece
 }
 
-pub fn Pieces.is_in_main(self, cell: Cell) -> Bool { @piece_of.get(cell) == @main }
+pub fn Pieces.is_in_main(self, cell: Cell) -> Bool {
+  claim result == is_in_main_piece(@shape, @region, cell)
+
+  proof main_is_the_main_piece(self)
+  @piece_of.get(cell) == @main
+}
 
 // Returns the cells that touch a cell of the main piece, which can be in that piece themselves.
 pub fn Pieces.beside_main(self) -> List<Cell> {
-  var beside = Set<Cell>()
-  for cell in @region {
-    if not @is_in_main(cell) { continue }
-    for side in 0..@shape.side_count() {
-      if @shape.across(cell, side) is some(next) { beside.add(next) }
+  claim every to: Cell {
+    result.has(to) == any cell in @region {
+      is_in_main_piece(@shape, @region, cell) and are_touching(@shape, cell, to)
     }
+  }
+
+  var beside = Set<Cell>()
+  for at, cell in @region {
+    invariant every to: Cell {
+      beside.has(to) == any done in 0..at {
+        is_in_main_piece(@shape, @region, @region[done]) and are_touching(@shape, @region[done], to)
+      }
+    }
+
+    if @is_in_main(cell) { add_touching(@shape, cell, edit beside) }
   }
 
   beside.keys()
 }
 
-pub fn Pieces.stray_count(self) -> Size { @region.size - @main.size }
+fn add_touching(shape: Shape, cell: Cell, edit cells: Set<Cell>) {
+  claim every to: Cell {
+    cells.has(to) == ((old cells).has(to) or are_touching(shape, cell, to))
+  } by {
+    sides_lead_to_touching_cells(shape, cell, to)
+  }
+
+  for side in 0..shape.side_count() {
+    invariant every to: Cell {
+      cells.has(to)
+        == ((old cells).has(to) or any done in 0..side { shape.across(cell, done) == to })
+    }
+
+    if shape.across(cell, side) is some(next) { cells.add(next) }
+  }
+}
+
+pub fn Pieces.stray_count(self) -> Size {
+  claim result == outside_count(@shape, @region)
+
+  proof main_is_the_main_piece(self)
+  @region.size - @main.size
+}
 
 // Whichever of the region's items are in these two cells each go to the other.
 pub fn Pieces.trade(edit self, a: Cell, b: Cell) {
+  claim @shape == old @shape, @region == after_trade(old @region, a, b)
+
   region = @region.map(cell => traded(cell, a, b))
+  proof a_trade_moves_two_cells(@region, a, b)
 
   // A trade inside the region leaves the same pieces, but it could decide a tie.
   if @piece_of.has(a) and @piece_of.has(b) and @runner_up < @main.size {
+    proof the_order_changes_no_piece(self, a, b)
     @region = region
   } else {
     self = Pieces.of(@shape, region)
@@ -116,24 +222,55 @@ pub fn Pieces.trade(edit self, a: Cell, b: Cell) {
 // Returns a lower bound on how much that trade would raise the number of strays. It only looks
 // around the two cells, so it supposes that no piece is cut in two.
 pub fn Pieces.least_rise(self, a: Cell, b: Cell) -> Int {
-  if @piece_of.has(a) == @piece_of.has(b) { return 0 }
+  claim result <= outside_count(@shape, after_trade(@region, a, b)) - outside_count(@shape, @region)
+
+  proof main_is_the_main_piece(self)
+  if @piece_of.has(a) == @piece_of.has(b) {
+    proof the_order_changes_no_piece(self, a, b)
+    return 0
+  }
+
   (from, to) = if @piece_of.has(a) { (a, b) } else { (b, a) }
   left = @piece_of[from]
   around = @pieces_around(to, from)
   joined = around.sum(piece => piece.size) + Int(not around.has(left))
   untouched = if left == @main { max(@main.size - 1, @runner_up) } else { @main.size }
+  prove after_trade(@region, a, b) == after_trade(@region, from, to)
+  proof no_piece_outgrows(self, from, to, around, max(joined, untouched))
   @main.size - max(joined, untouched)
 }
 
 // Returns each piece that touches the cell, other than by the one that's being left.
 fn Pieces.pieces_around(self, cell: Cell, leaving: Cell) -> List<Piece> {
+  claim are_around(self, cell, leaving, result)
+
   var around = List<Piece>()
   for side in 0..@shape.side_count() {
+    invariant around.all_distinct(piece => piece)
+    invariant every piece in around { @piece_of.get(piece.start) == piece }
+    invariant every done in 0..side {
+      if @shape.across(cell, done) is some(other)
+          and other != leaving
+          and @piece_of.get(other) is some(piece) {
+        around.has(piece)
+      }
+    }
+
     next = @shape.across(cell, side) else continue
     if next != leaving and @piece_of.get(next) is some(piece) { around.push_unique(piece) }
   }
 
+  prove every other, piece in @piece_of {
+    if other != leaving and are_touching(@shape, cell, other) { around.has(piece) }
+  } by {
+    sides_lead_to_touching_cells(@shape, cell, other)
+  }
+
   around
+}
+
+pub spec fn after_trade(cells: [Cell], a: Cell, b: Cell) -> [Cell] {
+  cells.map(cell => traded(cell, a, b))
 }
 
 fn traded(cell: Cell, a: Cell, b: Cell) -> Cell {

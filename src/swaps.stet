@@ -1,18 +1,31 @@
 // Brings separated neighbors and groups back together, by swaps that each lower the stated cost.
+part proofs/swaps
+
 import ./costs { Costs }
 import ./geometry { are_touching }
 import ./grids { Grid }
-import ./groups { Groups }
+import ./groups { Groups, a_region_has_its_members, is_stray, stray_count }
 import ./neighbors { Pair, are_apart, is_lost }
-import ./placements { Item, is_placement }
+import ./pieces { a_trade_moves_two_cells, after_trade }
+import ./placements { Item, are_distinct, is_placement }
 import ./shapes { Cell, Shape, sides_lead_to_touching_cells }
 
 // A placement that can also say who holds a cell. Its groups are only kept up to date if strays
 // have a price.
 type Board { cells: List<Cell>, holders: Map<Cell, Size>, groups: Groups }
 
-spec fn Board.is_valid(self, items: [Item], grid: Grid) -> Bool {
-  is_placement(items, grid, @cells)
+spec fn are_costs_of(items: [Item], grid: Grid, costs: Costs) -> Bool {
+  identical(costs.items, items) and costs.shape == grid.shape and costs.targets.size == items.size
+}
+
+spec fn Board.is_valid(self, items: [Item], grid: Grid, costs: Costs) -> Bool {
+  opaque
+
+  are_costs_of(items, grid, costs)
+    and is_placement(items, grid, @cells)
+    and identical(@groups.items, items)
+    and @groups.shape == grid.shape
+    and (costs.stray_cost == 0 or @groups.cells == @cells)
     and (every item, cell in @cells { @holders.get(cell) == item })
     and every cell, item in @holders { item < @cells.size and @cells[item] == cell }
 }
@@ -31,6 +44,35 @@ pub spec fn is_joining_swap(shape: Shape, pair: Pair, before: [Cell], after: [Ce
 
   moves_beside(shape, pair.0, pair.1, before, after)
     or moves_beside(shape, pair.1, pair.0, before, after)
+}
+
+// One swap leads from `before` to `after`, and it puts the stray beside its group's main piece.
+pub spec fn is_gathering_swap(
+  items: [Item],
+  shape: Shape,
+  stray: Int,
+  before: [Cell],
+  after: [Cell],
+) -> Bool {
+  opaque
+
+  any partner in 0..items.size {
+    is_in_main_piece_of(items, shape, before, stray, partner)
+      and moves_beside(shape, stray, partner, before, after)
+  }
+}
+
+spec fn is_in_main_piece_of(
+  items: [Item],
+  shape: Shape,
+  cells: [Cell],
+  stray: Int,
+  partner: Int,
+) -> Bool {
+  0 <= stray < items.size
+    and 0 <= partner < items.size
+    and items[partner].group == items[stray].group
+    and not is_stray(items, shape, cells, partner)
 }
 
 spec fn moves_beside(
@@ -86,10 +128,21 @@ spec fn is_settled(items: [Item], grid: Grid, costs: Costs, cells: [Cell], pair:
       and is_stuck(items, grid, costs, cells, pair.1, pair.0))
 }
 
+// The item is no stray, or else no good swap takes it beside its main piece.
+spec fn is_gathered(items: [Item], grid: Grid, costs: Costs, cells: [Cell], item: Int) -> Bool {
+  opaque
+
+  not is_stray(items, grid.shape, cells, item) or every partner in 0..items.size {
+    if is_in_main_piece_of(items, grid.shape, cells, item, partner) {
+      is_stuck(items, grid, costs, cells, item, partner)
+    }
+  }
+}
+
 // Swaps until no item of a lost pair can move beside the other at a lower cost, and if strays have
 // a price, until none of them can move beside its main piece at a lower cost either.
 pub fn rejoin(items: [Item], grid: Grid, costs: Costs, start: [Cell]) -> List<Cell> {
-  proved require is_placement(items, grid, start), costs.targets.size == items.size
+  proved require is_placement(items, grid, start), are_costs_of(items, grid, costs)
   claim is_placement(items, grid, result)
   claim result == start or costs.stated(result) < costs.stated(start)
   claim every pair in costs.pairs {
@@ -102,31 +155,51 @@ pub fn rejoin(items: [Item], grid: Grid, costs: Costs, start: [Cell]) -> List<Ce
     }
   }
 
-  var board = Board.of(items, grid.shape, start)
+  claim every stray in 0..items.size {
+    every other: List<Cell> {
+      if costs.stray_cost > 0
+          and is_stray(items, grid.shape, result, stray)
+          and is_placement(items, grid, other)
+          and is_gathering_swap(items, grid.shape, stray, result, other) {
+        costs.stated(result) <= costs.stated(other)
+      }
+    }
+  }
+
+  var board = Board.of(items, grid, costs, start)
   loop {
     decreases costs.stated(board.cells)
+    invariant board.is_valid(items, grid, costs)
+    invariant board.cells == start or costs.stated(board.cells) < costs.stated(start)
 
     has_joined = board.sweep_pairs(items, grid, costs)
     has_gathered = costs.stray_cost > 0 and board.sweep_strays(items, grid, costs)
-    if not has_joined and not has_gathered { return board.cells }
+    if has_joined or has_gathered { continue }
+    proof no_joining_swap_is_left(items, grid, costs, board.cells)
+    proof no_gathering_swap_is_left(items, grid, costs, board.cells)
+    return board.cells
   }
 }
 
-fn Board.of(items: [Item], shape: Shape, cells: [Cell]) -> Board {
+fn Board.of(items: [Item], grid: Grid, costs: Costs, cells: [Cell]) -> Board {
+  proved require is_placement(items, grid, cells), are_costs_of(items, grid, costs)
+  claim result.is_valid(items, grid, costs), result.cells == cells
+
   var holders = Map<Cell, Size>()
   for item, cell in cells { holders[cell] = item }
-  Board { cells, holders, groups: Groups.of(items, shape, cells) }
+  Board { cells, holders, groups: Groups.of(items, costs.shape, cells) }
 }
 
 // Tries once to join each lost pair, and returns whether it swapped anything.
 fn Board.sweep_pairs(edit self, items: [Item], grid: Grid, costs: Costs) -> Bool {
-  proved require @is_valid(items, grid), costs.targets.size == items.size
-  claim @is_valid(items, grid)
+  proved require @is_valid(items, grid, costs)
+  claim @is_valid(items, grid, costs)
   claim if result { costs.stated(@cells) < costs.stated(old @cells) } else { @cells == old @cells }
   claim result or every pair in costs.pairs { is_settled(items, grid, costs, @cells, pair) }
 
   var has_swapped = false
   for at, pair in costs.pairs {
+    invariant @is_valid(items, grid, costs)
     invariant has_swapped or every done in 0..at {
       is_settled(items, grid, costs, old @cells, costs.pairs[done])
     }
@@ -155,14 +228,14 @@ fn Board.join(
   mover: Size,
   partner: Size,
 ) -> Bool {
-  proved require @is_valid(items, grid), costs.targets.size == items.size
+  proved require @is_valid(items, grid, costs)
   proved require mover < items.size, partner < items.size
-  claim @is_valid(items, grid)
+  claim @is_valid(items, grid, costs)
   claim if result { costs.stated(@cells) < costs.stated(old @cells) } else { @cells == old @cells }
   claim result or is_stuck(items, grid, costs, old @cells, mover, partner)
 
   for side in 0..grid.shape.side_count() {
-    invariant @is_valid(items, grid), @cells == old @cells
+    invariant @is_valid(items, grid, costs), @cells == old @cells
     invariant every done in 0..side {
       if grid.shape.across((old @cells)[partner], done) is some(tried) {
         not is_good_swap(items, grid, costs, old @cells, mover, tried)
@@ -186,8 +259,22 @@ fn Board.join(
 
 // Tries once to bring in each stray, and returns whether it swapped anything.
 fn Board.sweep_strays(edit self, items: [Item], grid: Grid, costs: Costs) -> Bool {
+  proved require @is_valid(items, grid, costs), costs.stray_cost > 0
+  claim @is_valid(items, grid, costs)
+  claim if result { costs.stated(@cells) < costs.stated(old @cells) } else { @cells == old @cells }
+  claim result or every item in 0..items.size { is_gathered(items, grid, costs, @cells, item) }
+
   var has_swapped = false
   for item in 0..items.size {
+    invariant @is_valid(items, grid, costs)
+    invariant has_swapped
+      or every done in 0..item { is_gathered(items, grid, costs, old @cells, done) }
+    invariant if has_swapped {
+      costs.stated(@cells) < costs.stated(old @cells)
+    } else {
+      @cells == old @cells
+    }
+
     if @gather(items, grid, costs, item) { has_swapped = true }
   }
 
@@ -197,20 +284,67 @@ fn Board.sweep_strays(edit self, items: [Item], grid: Grid, costs: Costs) -> Boo
 // If the mover is a stray, tries it in each cell beside its main piece, and returns whether one of
 // those swaps was made. It tries the most promising first, which keeps most items where they were.
 fn Board.gather(edit self, items: [Item], grid: Grid, costs: Costs, mover: Size) -> Bool {
+  proved require @is_valid(items, grid, costs), costs.stray_cost > 0, mover < items.size
+  claim @is_valid(items, grid, costs)
+  claim if result { costs.stated(@cells) < costs.stated(old @cells) } else { @cells == old @cells }
+  claim result or is_gathered(items, grid, costs, old @cells, mover)
+
   group = items[mover].group else return false
   if @groups.pieces[group].is_in_main(@cells[mover]) { return false }
+  beside = @groups.pieces[group].beside_main()
+  proof a_region_has_its_members(items, @cells, group)
+  prove every partner in 0..items.size {
+    every to: Cell {
+      if is_in_main_piece_of(items, grid.shape, @cells, mover, partner)
+          and are_touching(grid.shape, @cells[partner], to) {
+        beside.has(to)
+      }
+    }
+  }
+
+  promising = @most_promising(items, grid, costs, mover, beside)
+  for at, to in promising {
+    invariant @is_valid(items, grid, costs), @cells == old @cells
+    invariant every done in 0..at {
+      not is_good_swap(items, grid, costs, old @cells, mover, promising[done])
+    }
+
+    if @try_swap(items, grid, costs, mover, to) { return true }
+  }
+
+  prove every to in beside { not is_good_swap(items, grid, costs, old @cells, mover, to) }
+  false
+}
+
+// Returns those of the cells where the mover might lower the cost, by how much it might.
+fn Board.most_promising(
+  edit self,
+  items: [Item],
+  grid: Grid,
+  costs: Costs,
+  mover: Size,
+  cells: [Cell],
+) -> List<Cell> {
+  proved require @is_valid(items, grid, costs), mover < items.size
+  claim identical(self, old self)
+  claim every to in cells {
+    result.has(to) or not is_good_swap(items, grid, costs, @cells, mover, to)
+  }
+
   var hopes = List<(i128, Cell)>()
-  for to in @groups.pieces[group].beside_main() {
+  for at, to in cells {
+    invariant identical(self, old self)
+    invariant every done in 0..at {
+      hopes.any(hope => hope.1 == cells[done])
+        or not is_good_swap(items, grid, costs, old @cells, mover, cells[done])
+    }
+
     if @least_rise(items, grid, costs, mover, to) is some(rise) and rise < 0 {
       hopes.push((rise, to))
     }
   }
 
-  for (_, to) in hopes.sorted_by(hope => hope.0) {
-    if @try_swap(items, grid, costs, mover, to) { return true }
-  }
-
-  false
+  hopes.sorted_by(hope => hope.0).map(hope => hope.1)
 }
 
 // Moves an item to a cell, and whoever held that to the item's old cell, if the rules allow it and
@@ -223,8 +357,8 @@ fn Board.try_swap(
   mover: Size,
   to: Cell,
 ) -> Bool {
-  proved require @is_valid(items, grid), costs.targets.size == items.size, mover < items.size
-  claim @is_valid(items, grid)
+  proved require @is_valid(items, grid, costs), mover < items.size
+  claim @is_valid(items, grid, costs)
   claim if result { costs.stated(@cells) < costs.stated(old @cells) } else { @cells == old @cells }
   claim result == is_good_swap(items, grid, costs, old @cells, mover, to)
   claim if result { @cells == after_swap(old @cells, mover, to) }
@@ -232,6 +366,8 @@ fn Board.try_swap(
   if (@least_rise(items, grid, costs, mover, to) else return false) >= 0 { return false }
 
   from = @cells[mover]
+  proof a_swap_is_a_trade(self, items, grid, costs, mover, to)
+  proof a_trade_moves_two_cells(@cells, from, to)
   if costs.stray_cost > 0 {
     (first, second) = (items[mover].group, @group_at(items, to))
     rise = @rise_without_strays(costs, mover, to)
@@ -250,6 +386,7 @@ fn Board.try_swap(
 
   @cells[mover] = to
   @holders[to] = mover
+  prove @cells == after_swap(old @cells, mover, to)
   true
 }
 
@@ -263,17 +400,38 @@ fn Board.least_rise(
   mover: Size,
   to: Cell,
 ) -> i128? {
+  proved require @is_valid(items, grid, costs), mover < items.size
+
+  spec after = after_swap(old @cells, mover, to)
+  claim identical(self, old self)
+  claim if result is none {
+    not is_good_swap(items, grid, costs, @cells, mover, to)
+  } else {
+    is_placement(items, grid, after)
+  }
+
+  claim if result is some(least) { least <= costs.stated(after) - costs.stated(@cells) }
+  claim if result is some(least) and costs.stray_cost == 0 {
+    least == costs.stated(after) - costs.stated(@cells)
+  }
+
+  proof a_swap_is_a_trade(self, items, grid, costs, mover, to)
   if items[mover].pin is not none or not grid.cells.has(to) { return none }
   if @holders.get(to) is some(other) and items[other].pin is not none { return none }
 
   rise = @rise_without_strays(costs, mover, to)
   if costs.stray_cost == 0 { return rise }
   strays = @groups.least_rise(@cells[mover], to, items[mover].group, @group_at(items, to))
+  prove costs.stray_cost * strays <= costs.stray_cost * @groups.rise(@cells[mover], to)
   rise + i128(costs.stray_cost) * strays
 }
 
 // Prices a swap by making it, and then takes it back.
 fn Board.rise_without_strays(edit self, costs: Costs, mover: Size, to: Cell) -> i128 {
+  proved require mover < @cells.size, @holders.get(to) == @cells.find(to)
+  claim identical(self, old self)
+  claim result == costs.without_strays(after_swap(@cells, mover, to)) - costs.without_strays(@cells)
+
   from = @cells[mover]
   var rise = costs.move(edit @cells, mover, to)
   if @holders.get(to) is some(other) {
