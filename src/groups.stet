@@ -1,9 +1,7 @@
 // Finds the strays, which are the items that lie outside their group's main piece.
 part proofs/groups
 
-import ./pieces {
-  Pieces, a_trade_moves_two_cells, after_trade, counts_add, is_in_main_piece, outside_count,
-}
+import ./pieces { Pieces, a_trade_moves_two_cells, after_trade, is_in_main_piece, outside_count }
 import ./placements { Item, are_distinct }
 import ./shapes { Cell, Shape }
 

@@ -208,7 +208,6 @@ pub fn Pieces.trade(edit self, a: Cell, b: Cell) {
   claim @shape == old @shape, @region == after_trade(old @region, a, b)
 
   region = @region.map(cell => traded(cell, a, b))
-  proof a_trade_moves_two_cells(@region, a, b)
 
   // A trade inside the region leaves the same pieces, but it could decide a tie.
   if @piece_of.has(a) and @piece_of.has(b) and @runner_up < @main.size {
@@ -235,7 +234,6 @@ pub fn Pieces.least_rise(self, a: Cell, b: Cell) -> Int {
   around = @pieces_around(to, from)
   joined = around.sum(piece => piece.size) + Int(not around.has(left))
   untouched = if left == @main { max(@main.size - 1, @runner_up) } else { @main.size }
-  prove after_trade(@region, a, b) == after_trade(@region, from, to)
   proof no_piece_outgrows(self, from, to, around, max(joined, untouched))
   @main.size - max(joined, untouched)
 }
@@ -246,8 +244,6 @@ fn Pieces.pieces_around(self, cell: Cell, leaving: Cell) -> List<Piece> {
 
   var around = List<Piece>()
   for side in 0..@shape.side_count() {
-    invariant around.all_distinct(piece => piece)
-    invariant every piece in around { @piece_of.get(piece.start) == piece }
     invariant every done in 0..side {
       if @shape.across(cell, done) is some(other)
           and other != leaving

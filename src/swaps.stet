@@ -4,7 +4,7 @@ part proofs/swaps
 import ./costs { Costs }
 import ./geometry { are_touching }
 import ./grids { Grid }
-import ./groups { Groups, a_region_has_its_members, is_stray, stray_count }
+import ./groups { Groups, a_region_has_its_members, is_stray }
 import ./neighbors { Pair, are_apart, is_lost }
 import ./pieces { a_trade_moves_two_cells, after_trade }
 import ./placements { Item, are_distinct, is_placement }

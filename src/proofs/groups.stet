@@ -69,23 +69,6 @@ proof fn strays_are_in_one_group(
     == strays_in(items, shape, cells, first)
       + (if second == first { 0 } else { strays_in(items, shape, cells, second) })
       + strays_elsewhere(items, shape, cells, first, second)
-
-  counts_add(
-    range_list(0, items.size),
-    i => is_stray(items, shape, cells, i),
-    i => group_of(items, i) == first and is_stray(items, shape, cells, i),
-    i => group_of(items, i) != first and is_stray(items, shape, cells, i),
-  )
-  if second != first {
-    counts_add(
-      range_list(0, items.size),
-      i => group_of(items, i) != first and is_stray(items, shape, cells, i),
-      i => group_of(items, i) == second and is_stray(items, shape, cells, i),
-      i => group_of(items, i) != first
-        and items[i].group != second
-        and is_stray(items, shape, cells, i),
-    )
-  }
 }
 
 proof fn one_group_rises(groups: Groups, group: Text?, a: Cell, b: Cell) {
@@ -98,9 +81,6 @@ proof fn one_group_rises(groups: Groups, group: Text?, a: Cell, b: Cell) {
     a_region_follows_a_trade(items, cells, name, a, b)
     a_region_counts_its_strays(items, shape, cells, name)
     a_region_counts_its_strays(items, shape, after, name)
-  } else {
-    prove strays_in(items, shape, cells, group) == 0
-    prove strays_in(items, shape, after, group) == 0
   }
 }
 
@@ -129,13 +109,12 @@ proof fn only_two_groups_change(groups: Groups, a: Cell, b: Cell, first: Text?, 
     if items[i].group != first and items[i].group != second {
       is_stray(items, shape, after, i) == is_stray(items, shape, cells, i)
     }
-  } by {
-    prove after[i] == cells[i]
-    if items[i].group is some(group) { prove follows(groups, group, a, b, false) }
   }
 
   prove strays_elsewhere(items, shape, after, first, second)
     == strays_elsewhere(items, shape, cells, first, second)
+
+  // So the whole change is in the two groups.
   strays_are_in_one_group(items, shape, cells, first, second)
   strays_are_in_one_group(items, shape, after, first, second)
   one_group_rises(groups, first, a, b)

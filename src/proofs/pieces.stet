@@ -126,10 +126,6 @@ proof fn a_walk_stays_inside(
   }
 }
 
-proof fn joined_cells_are_in_the_region(shape: Shape, region: [Cell], from: Cell, to: Cell) {
-  claim if are_joined(shape, region, from, to) { region.has(from) and region.has(to) }
-}
-
 proof fn a_walk_goes_back(shape: Shape, region: [Cell], from: Cell, to: Cell) {
   require are_joined(shape, region, from, to)
   claim are_joined(shape, region, to, from)
@@ -178,18 +174,6 @@ proof fn joined_cells_share_a_piece(shape: Shape, region: [Cell], a: Cell, b: Ce
   a_walk_goes_back(shape, region, a, b)
   walks_connect(shape, region, a, b)
   walks_connect(shape, region, b, a)
-  count_same(region, to => are_joined(shape, region, a, to), to => are_joined(shape, region, b, to))
-}
-
-proof fn more_cells_keep_a_walk(shape: Shape, fewer: [Cell], region: [Cell], from: Cell, to: Cell) {
-  require every cell in fewer { region.has(cell) }
-  claim if are_joined(shape, fewer, from, to) { are_joined(shape, region, from, to) }
-
-  prove every walk: Walk {
-    if leads(shape, fewer, walk.cells, from, to) { are_joined(shape, region, from, to) }
-  } by {
-    a_walk_joins(shape, region, walk, from, to)
-  }
 }
 
 proof fn touching_cells_share_a_piece(
@@ -206,11 +190,10 @@ proof fn touching_cells_share_a_piece(
     piece_of.get(b) == piece_of.get(a)
   }
 
-  touching_is_mutual(shape, a, b)
   a_walk_goes_on(shape, region, a, a, b)
 }
 
-internal proof fn counts_add<T: Exact>(
+proof fn counts_add<T: Exact>(
   all: [T],
   whole: fn(T) -> Bool,
   one: fn(T) -> Bool,
@@ -218,13 +201,6 @@ internal proof fn counts_add<T: Exact>(
 ) {
   require every each in all { Int(whole(each)) == Int(one(each)) + Int(rest(each)) }
   claim all.count(whole) == all.count(one) + all.count(rest)
-}
-
-proof fn one_cell_counts_once(region: [Cell], cell: Cell) {
-  require are_distinct(region), region.has(cell)
-  claim region.count(other => other == cell) == 1
-
-  count_differs_at(region, region.find(cell) else 0, other => other == cell, _ => false)
 }
 
 proof fn each_cell_counts_once(region: [Cell], piece: [Cell]) {
@@ -235,8 +211,6 @@ proof fn each_cell_counts_once(region: [Cell], piece: [Cell]) {
   if piece.last() is some(last) {
     spec rest = piece[..piece.size - 1]
     each_cell_counts_once(region, rest)
-    one_cell_counts_once(region, last)
-    counts_add(region, cell => piece.has(cell), cell => cell == last, cell => rest.has(cell))
   }
 }
 
@@ -260,10 +234,6 @@ proof fn a_whole_piece_is_taken(
   claim every cell: Cell { piece.has(cell) == are_joined(shape, region, start, cell) }
   claim piece.size == piece_size(shape, region, start)
 
-  prove every cell in piece { are_joined(shape, region, start, cell) } by {
-    more_cells_keep_a_walk(shape, left, region, start, cell)
-  }
-
   prove every a in region {
     every b in region {
       if piece.has(a) and are_touching(shape, a, b) { piece.has(b) }
@@ -274,7 +244,6 @@ proof fn a_whole_piece_is_taken(
 
   a_walk_stays_inside(shape, region, start, cell => piece.has(cell))
   each_cell_counts_once(region, piece)
-  count_same(region, cell => piece.has(cell), cell => are_joined(shape, region, start, cell))
 }
 
 proof fn the_pieces_stay_true(
@@ -296,8 +265,6 @@ proof fn the_pieces_stay_true(
 
   claim are_true_pieces(shape, region, piece_of)
 
-  a_cell_is_joined_to_itself(shape, region, piece.start)
-  prove every _, earlier in known { earlier != piece }
   prove every cell, own in piece_of {
     region.has(cell)
       and piece_of.get(own.start) == own
@@ -307,10 +274,7 @@ proof fn the_pieces_stay_true(
       }
   } by {
     if are_joined(shape, region, piece.start, cell) {
-      joined_cells_are_in_the_region(shape, region, piece.start, cell)
       joined_cells_share_a_piece(shape, region, piece.start, cell)
-    } else {
-      prove known.get(cell) == own
     }
   }
 }
@@ -340,16 +304,6 @@ proof fn the_largest_is_kept(
     if piece.size > main.size { piece } else { main },
     max(runner_up, min(piece.size, main.size)),
   )
-
-  if piece.size > main.size {
-    prove is_first_of_size(region, piece_of, piece, at)
-  } else {
-    prove every first in 0..region.size {
-      if is_first_of_size(region, known, main, first) {
-        is_first_of_size(region, piece_of, main, first)
-      }
-    }
-  }
 }
 
 proof fn one_piece_is_main(shape: Shape, region: [Cell], first: Int) {
@@ -359,22 +313,6 @@ proof fn one_piece_is_main(shape: Shape, region: [Cell], first: Int) {
   }
 
   claim outside_count(shape, region) == region.size - piece_size(shape, region, region[first])
-
-  prove every other in 0..region.size {
-    starts_main_piece(shape, region, other) == (other == first)
-  }
-
-  prove every cell: Cell {
-    is_in_main_piece(shape, region, cell) == are_joined(shape, region, region[first], cell)
-  }
-
-  spec start = region[first]
-  counts_add(
-    region,
-    _ => true,
-    cell => not is_in_main_piece(shape, region, cell),
-    cell => are_joined(shape, region, start, cell),
-  )
 }
 
 proof fn main_is_the_main_piece(pieces: Pieces) {
@@ -429,7 +367,6 @@ proof fn the_order_changes_no_piece(pieces: Pieces, a: Cell, b: Cell) {
 
   if region.find(a) is some(i) and region.find(b) is some(j) {
     prove after == region.with_item_at(i, b).with_item_at(j, a)
-    prove is_permutation(after, region)
   } else {
     prove after == region
   }
@@ -457,21 +394,10 @@ proof fn the_same_cells_have_the_same_pieces(
     every to: Cell {
       are_joined(shape, after, from, to) == are_joined(shape, region, from, to)
     }
-  } by {
-    more_cells_keep_a_walk(shape, region, after, from, to)
-    more_cells_keep_a_walk(shape, after, region, from, to)
   }
 
   prove every from: Cell {
     piece_size(shape, after, from) == piece_size(shape, region, from)
-  } by {
-    count_same(
-      after,
-      to => are_joined(shape, after, from, to),
-      to => are_joined(shape, region, from, to),
-    )
-    prove after.count(to => are_joined(shape, region, from, to))
-      == region.count(to => are_joined(shape, region, from, to))
   }
 }
 
@@ -489,13 +415,7 @@ proof fn sizes_add_up(pieces: Pieces, some_of: [Piece]) {
   if some_of.last() is some(last) {
     spec rest = some_of[..some_of.size - 1]
     sizes_add_up(pieces, rest)
-    prove last.size == piece_size(pieces.shape, pieces.region, last.start)
-    prove every cell: Cell {
-      are_joined(pieces.shape, pieces.region, last.start, cell)
-        == (pieces.piece_of.get(cell) == last)
-    }
 
-    prove not rest.has(last) and some_of == rest + [last]
     counts_add(
       pieces.region,
       cell => is_in_any(pieces, some_of, cell),
@@ -515,12 +435,6 @@ proof fn a_closed_part_bounds_a_piece(
   claim piece_size(shape, region, from) <= region.count(is_inside)
 
   a_walk_stays_inside(shape, region, from, is_inside)
-  counts_add(
-    region,
-    is_inside,
-    cell => are_joined(shape, region, from, cell),
-    cell => is_inside(cell) and not are_joined(shape, region, from, cell),
-  )
 }
 
 // After one cell moves, a piece is within that cell and the pieces around it, or else is within a
@@ -542,7 +456,6 @@ proof fn no_piece_outgrows(pieces: Pieces, from: Cell, to: Cell, around: [Piece]
   claim outside_count(pieces.shape, after) >= pieces.region.size - most
 
   spec at = pieces.region.find(from) else 0
-  prove after == pieces.region.with_item_at(at, to)
   prove every cell in after { piece_size(pieces.shape, after, cell) <= most } by {
     if cell == to or is_in_any(pieces, around, cell) {
       the_joined_piece_is_bounded(pieces, at, to, around, cell)
@@ -569,10 +482,6 @@ proof fn the_joined_piece_is_bounded(
   claim piece_size(pieces.shape, after, start)
     <= around.sum(piece => piece.size) + Int(not is_in_any(pieces, around, pieces.region[at]))
 
-  prove every cell in after {
-    cell == to or (pieces.region.has(cell) and cell != pieces.region[at])
-  }
-
   prove every a in after {
     every b in after {
       if (a == to or is_in_any(pieces, around, a)) and are_touching(pieces.shape, a, b) {
@@ -588,12 +497,6 @@ proof fn the_joined_piece_is_bounded(
     after,
     start,
     cell => cell == to or is_in_any(pieces, around, cell),
-  )
-  count_with(pieces.region, at, to, cell => cell == to or is_in_any(pieces, around, cell))
-  count_same(
-    pieces.region,
-    cell => cell == to or is_in_any(pieces, around, cell),
-    cell => is_in_any(pieces, around, cell),
   )
   sizes_add_up(pieces, around)
 }
@@ -614,10 +517,6 @@ proof fn another_piece_only_shrinks(
   claim piece_size(pieces.shape, after, start)
     <= own.size - Int(pieces.piece_of.get(pieces.region[at]) == own)
 
-  prove every cell in after {
-    cell == to or (pieces.region.has(cell) and cell != pieces.region[at])
-  }
-
   prove every a in after {
     every b in after {
       if pieces.piece_of.get(a) == own and are_touching(pieces.shape, a, b) {
@@ -630,7 +529,6 @@ proof fn another_piece_only_shrinks(
   }
 
   a_closed_part_bounds_a_piece(pieces.shape, after, start, cell => pieces.piece_of.get(cell) == own)
-  count_with(pieces.region, at, to, cell => pieces.piece_of.get(cell) == own)
   prove own.size == piece_size(pieces.shape, pieces.region, start)
   count_same(
     pieces.region,

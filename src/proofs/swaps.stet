@@ -15,10 +15,6 @@ proof fn a_swap_is_a_trade(
   claim board.holders.get(to) == board.cells.find(to)
   claim after == after_trade(board.cells, board.cells[mover], to)
   claim after[mover] == to, are_distinct(after)
-
-  prove board.holders.get(to) == board.cells.find(to)
-  prove after == after_trade(board.cells, board.cells[mover], to)
-  a_trade_moves_two_cells(board.cells, board.cells[mover], to)
 }
 
 proof fn no_joining_swap_is_left(items: [Item], grid: Grid, costs: Costs, cells: [Cell]) {
@@ -32,6 +28,7 @@ proof fn no_joining_swap_is_left(items: [Item], grid: Grid, costs: Costs, cells:
       }
     }
   } by {
+    // Either item of the pair can be the one that moves.
     a_stuck_item_saves_nothing(items, grid, costs, cells, pair.0, pair.1, other)
     a_stuck_item_saves_nothing(items, grid, costs, cells, pair.1, pair.0, other)
   }
@@ -72,7 +69,5 @@ proof fn a_stuck_item_saves_nothing(
       and is_placement(items, grid, other)
       and moves_beside(grid.shape, mover, partner, cells, other) {
     costs.stated(cells) <= costs.stated(other)
-  } by {
-    prove not is_good_swap(items, grid, costs, cells, mover, other[mover])
   }
 }
