@@ -72,8 +72,8 @@ pub fn Costs.total(self, cells: [Cell]) -> i128 {
   }
 
   lost = @pairs.count(pair => is_lost(@shape, cells, pair))
-  strays = find_strays(@items, @shape, cells)
-  moved + i128(@lost_pair_cost) * lost + i128(@stray_cost) * strays.size
+  strays = if @stray_cost == 0 { 0 } else { find_strays(@items, @shape, cells).size }
+  moved + i128(@lost_pair_cost) * lost + i128(@stray_cost) * strays
 }
 
 // Puts one item in a cell, whether or not that's vacant, and returns how much the cost rose,

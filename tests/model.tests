@@ -404,6 +404,7 @@ test "any grid can be filled" (grid: Grid, options: Options, seed: u32) {
   layout = request.layout()
   expect layout.cells.size == count and request.allows(layout.cells)
   expect layout.lost_neighbors == request.lost(layout.cells)
+  expect layout.strays == request.strays(layout.cells)
 }
 
 // A pair is backward if it loses its order on one axis without keeping it on the other.
