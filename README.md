@@ -24,14 +24,14 @@ fn main() {
 }
 ```
 
-demo/main.stet draws a tile map of the USA. Build it with `stet build demo/main.stet -o tmp/demo`, and run `tmp/demo > tmp/usa.svg`, or `tmp/demo square`.
+demo/main.stet draws a tile map of the USA, with a stray cost that keeps its regions together. Build it with `stet build demo/main.stet -o tmp/demo`, and run `tmp/demo > tmp/usa.svg`, or `tmp/demo square`.
 
 ## How it works
 1. **Even out.** The scatter is stretched over the grid and its dense areas are spread, with close items kept the right way around. That gives each item a target.
 2. **Assign.** Items get cells at the least total *displacement*, which is the squared distance from an item's target to the center of its cell. Where two items are as cheap either way around, their positions decide.
-3. **Swap.** For each pair of neighbors that don't touch, one of them is tried in the cells around the other, trading places with whoever is there. A swap is made only if it lowers the cost, and this goes on until no such swap is left.
+3. **Swap.** For each pair of neighbors that don't touch, one of them is tried in the cells around the other, trading places with whoever is there. If strays have a price, each is also tried in the cells that touch its group's main piece. A swap is made only if it lowers the whole cost, and this goes on until no such swap is left.
 
-        cost = total displacement + lost_pair_cost × the number of lost pairs
+        cost = total displacement + lost_pair_cost × lost pairs + stray_cost × strays
 
 Lengths are whole numbers, in which a cell is 1,000 wide (`cell_width`), so moving an item one cell from its target costs 1,000,000.
 
@@ -44,16 +44,34 @@ Lengths are whole numbers, in which a cell is 1,000 wide (`cell_width`), so movi
 | Neighbors | Pairs of indexes of items. A pair counts once, however often and whichever way around it's given. |
 | `Options.y_axis` | `:down`, the default, or `:up` for latitudes and plots. |
 | `Options.evenness` | From 0, which only stretches the scatter, to 1, the default, which spreads it over the whole grid. |
-| `Options.lost_pair_cost` | 4,000,000 by default. At 0, nothing is swapped. |
+| `Options.lost_pair_cost` | 4,000,000 by default. At 0, nothing is swapped for a pair. |
+| `Options.stray_cost` | 0 by default, at which nothing holds a group together. Use 100,000,000 to keep groups in one piece. |
 
 Choose a grid with few spare cells, since items that are spread over a roomy one seldom touch. For a map, draw its outline as a picture, or lower the evenness.
 
 `arrange` fails with a `Problem` if there are too few cells, a position isn't finite, a pin is on a cell that's forbidden or already pinned, or a pair doesn't name two different items. A column, a row or an option that's out of range panics where you make it, so check outside input first, as with `Coordinate.of(n)`.
 
 ## What you get
-A `Layout` has each item's `cells`, the `outlines` of the groups, the `lost_neighbors` and the `cost`, as well as the `targets`, `cells_before_swaps` and `cost_before_swaps`. An outline is a list of rings of points, clockwise around each piece and counterclockwise around each hole, ready for an SVG path. To draw the rest, use `shape.center(cell)`, `shape.corners(cell)` and `grid.extent()`.
+A `Layout` has each item's `cells`, the `outlines` of the groups, the `lost_neighbors`, the `strays` and the `cost`, as well as the `targets`, `cells_before_swaps` and `cost_before_swaps`. An outline is a list of rings of points, clockwise around each piece and counterclockwise around each hole, ready for an SVG path. To draw the rest, use `shape.center(cell)`, `shape.corners(cell)` and `grid.extent()`.
 
 On one core, bench/main.stet fills a sheet of 2,500 items in about 0.5 s and one of 10,000 in 2 to 6 s. With a lower evenness, or if nearly all the positions coincide, those become about 1 s and 25 s. At evenness 0, 10,000 items can take 40 s beside a far outlier, and a minute or more on a grid with four cells for each. Memory grows in step with the items, cells and pairs.
+
+## Keeping groups in one piece
+A group's *pieces* are its cells, joined wherever two of them touch. Its *main piece* has the most items, or in a tie, the lowest item index. A *stray* is an item outside its group's main piece, pinned or not. An item with no group is never a stray, and joins nothing. `layout.strays` lists their indexes in rising order, at any price, and a group with none has exactly one clockwise ring.
+
+**Start with a `stray_cost` of 100,000,000.** That pays for two items to trade places seven cells apart, and is as much as 25 lost pairs at the default. So joining a group may lose a pair. To only tidy the borders, use 4,000,000 to 10,000,000. These are the strays that were left of nine slightly overlapping classes, on full sheets of squares, where about nine items in ten kept their cells:
+
+| Stray cost | 400 items | 2,500 items | 10,000 items |
+|-:|-:|-:|-:|
+| 0 | 30 | 296 | 1,512 |
+| 4,000,000 | 2 | 57 | 388 |
+| 10,000,000 | 0 | 9 | 151 |
+| 100,000,000 | 0 | 0 | 6 |
+| 1,000,000,000 | 0 | 0 | 3 |
+
+**One piece isn't guaranteed,** at any price. Pins or gaps in the grid can keep a group apart, and swaps are made one at a time, so a stray stays if no single swap pays. That's no failure, so look at `strays`.
+
+On those sheets the price adds about a second at most. It's slower if large groups are mixed all through each other: 10,000 items in two random groups took 1 to 1.5 minutes.
 
 ## How well directions are kept
 A grid can't keep every direction. To measure the loss, join each item to its three nearest others. Such a pair is *turned* if the arrow between its cells is more than a right angle from the arrow between its positions, and *far* if its cells are more than three widths apart.
@@ -96,15 +114,16 @@ The more a scatter has to be bent to fill its grid, the more pairs land far apar
 
 **Proved,** for calls that return:
 - Swaps keep every item in one allowed cell of its own, and keep the pins.
-- A swap is accepted only if it lowers the cost, and the costs in the layout are the ones stated above.
-- Swapping goes on until no item of a lost pair can be swapped to a cell beside the other at a lower cost. It never leaves more pairs lost than it started with. The final cost may not be the least possible, since swaps are made one at a time.
+- A swap is accepted only if it lowers the cost, and the costs in the layout are the ones stated above. Both include the strays.
+- Swapping goes on until no item of a lost pair can be swapped to a cell beside the other at a lower cost, and, if strays have a price, until no stray can be swapped to a cell beside its main piece at a lower cost. The two priced terms together never rise, so at a stray cost of 0 it never leaves more pairs lost than it started with. The final cost may not be the least possible, since swaps are made one at a time.
 - The report lists exactly the neighbor pairs whose cells don't touch, once each, in the order in which they were first given. Two cells touch exactly when their centers are at most a cell's width apart, and they aren't the same cell.
+- The report lists exactly the items outside their group's main piece, in rising order.
 - Each group has one outline, in the order of their first items. Together its rings go once clockwise around every `Point` in the group's cells, and around no other. How they're divided into rings is only tested.
 - At evenness 0, a target is its item's position, stretched over the cells' centers and rounded. No two are then in the opposite order from their positions on either axis, though that's only tested if positions are too far apart to subtract as floats.
 - At any other evenness, a target is that part of the way to its evened position, kept inside the rectangle around the centers. Pins, groups and neighbors play no part. *Nothing is proved about where the evened positions are,* so at the default it's only tested that the targets follow the positions.
 - `arrange` fails for the reasons above, and for no others. Its `Problem` is true, and names the first item or pair at fault.
 - A rectangle or a picture allows just the cells that it shows. A picture is refused exactly when it has a mark other than `#`, `.` or a space, or a cell past column or row 99,999. A cell's corners go around just that cell.
 
-The claims measure by their own definitions of centers, distances and cells, in src/geometry.stet, and the code is proved to agree with those.
+The claims measure by their own definitions of centers, distances and cells, in src/geometry.stet, and of pieces, at the top of src/pieces.stet, and the code is proved to agree with those.
 
-**Only tested:** the evening and the breaking of ties, and so that directions are kept and that items are spread over the whole grid; that an outline has a clockwise ring for each piece, and no needless points; which fault a refused picture reports; a grid's extent; and that a call ends without a panic. Whole layouts are compared with a slow model, and the search with another implementation. The table of typical figures was only measured.
+**Only tested:** the evening and the breaking of ties, and so that directions are kept and that items are spread over the whole grid; that an outline has a clockwise ring for each piece, and no needless points; how few strays are left, and how few items move; that groups never change the cells before the swaps, or any cell at a stray cost of 0; which fault a refused picture reports; a grid's extent; and that a call ends without a panic. Whole layouts are compared with a slow model, and the search with another implementation. The table of typical figures was only measured.
