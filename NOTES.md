@@ -31,9 +31,5 @@ Rules 8 and 9 have five settled limits:
 - The layout can depend on the order of the items and the pairs, even if no positions tie, but never on the order of the grid's cells.
 - If a request has several faults, the `Problem` is about the first: too few cells, then the items in order, and then the pairs in order.
 - A lost pair is listed with its lower index first, in the order in which the pairs were first given.
-- A group's main piece is the one with the most items, or in a tie, the one with the lowest item index. A pinned item counts like any other. An item with no group is never a stray, and joins nothing.
-- Strays are listed in rising order, whatever the options are. A group with none has exactly one clockwise ring.
-- Each stray adds the stray cost to both costs. At the default of 0, groups change only the outlines and the strays. The targets and the cells before the swaps never depend on groups or on that price.
-- Above 0, a stray is also tried in the allowed cells that touch its group's main piece, and swapping goes on until no swap for a stray or a lost pair lowers the whole cost. That can lose more pairs than it joins, but the two priced terms together never rise.
-- A group that pins or gaps keep apart is no failure.
+- At a stray cost of 0, groups change only the outlines and the strays. The targets and the cells before the swaps never depend on groups or on that price.
 - In an outline, squares that meet only at a corner aren't joined there. So a ring may pass through such a corner twice, and two rings may share it.

@@ -104,6 +104,8 @@ The more a scatter has to be bent to fill its grid, the more pairs land far apar
 
 - Clusters that lie along a line or a curve are stretched into strips. On hexagons, with spare cells or on a large sheet, 5% to 10% of their pairs can be turned.
 - Items that lie exactly on a line or a curve can only fill a grid by moving sideways, so their close pairs end up near a right angle, and many go just past it. At evenness 0, only 3% of the circle's are turned.
+- The evening looks at the grid as a whole, so far-apart islands and thin arms may have bare patches.
+- Up to four items may stay in a line on a roomy grid.
 - Pins and swaps can turn more pairs, and in a scatter of a few dozen items each pair counts for over 1%.
 - With an outlier that's far off on just one axis, keep the evenness at 0.5 or more. At 0 the scatter is only stretched, so the outlier squashes the rest into a line. About 10% to 20% of their pairs are then turned, and 15% to 30% are far.
 
