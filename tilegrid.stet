@@ -9,6 +9,7 @@ import ./src/costs as pricing { Costs, savings_come_from_prices }
 import ./src/geometry { are_touching }
 import ./src/grids
 import ./src/groups { find_strays, is_stray, stray_count }
+import ./src/moves { check_move, move_to }
 import ./src/neighbors as pairing {
   are_in_given_order, are_pairs_of, distinct_pairs, lost_count, lost_pairs,
   lost_pairs_keep_their_order,
@@ -234,5 +235,36 @@ pub fn arrange(
     cells,
     cells_before_swaps,
     targets,
+  }
+}
+
+// Returns the layout with one item moved to a cell, and whoever was there in the item's old cell.
+// Pass the items, grid, neighbors and options that the layout was made from. Nothing is arranged
+// again, so the cost may rise.
+pub fn move_item(
+  layout: Layout,
+  items: [Item],
+  grid: Grid,
+  neighbors: [Pair],
+  options: Options,
+  item: Int,
+  to: Cell,
+) -> Layout fails Problem {
+  check_items(items, grid)
+  check_neighbors(items.size, neighbors)
+  if layout.cells.size != items.size { fail :wrong_item_count(layout.cells.size, items.size) }
+  check_move(items, grid, layout.cells, item, to)
+
+  cells = move_to(layout.cells, item, to)
+  pairs = distinct_pairs(neighbors)
+  costs =
+    Costs.new(grid.shape, items, layout.targets, pairs, options.lost_pair_cost, options.stray_cost)
+  Layout {
+    ..layout,
+    outlines: outline_groups(items, grid.shape, cells),
+    lost_neighbors: lost_pairs(grid.shape, cells, pairs),
+    strays: find_strays(items, grid.shape, cells),
+    cost: costs.total(cells),
+    cells,
   }
 }

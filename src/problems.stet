@@ -12,6 +12,11 @@ pub type Problem =
   | shared_pin(first: Int, second: Int)
   | no_such_neighbor(item: Int)
   | own_neighbor(item: Int)
+  // Only a move by hand has the rest.
+  | wrong_item_count(in_layout: Int, items: Int)
+  | no_such_item(item: Int)
+  | cell_not_allowed(cell: Cell)
+  | pinned(item: Int)
 
 pub Problem is Shown {
   fn text(self) -> Text {
@@ -23,6 +28,11 @@ pub Problem is Shown {
       :shared_pin(first, second) => "items {first} and {second} are pinned to the same cell"
       :no_such_neighbor(item) => "a neighbor pair names item {item}, which doesn't exist"
       :own_neighbor(item) => "item {item} is given as its own neighbor"
+      :wrong_item_count(in_layout, items) =>
+        "the layout is for {in_layout.with_noun("item", "items")}, and not for {items}"
+      :no_such_item(item) => "item {item} doesn't exist"
+      :cell_not_allowed(cell) => "the grid doesn't allow column {cell.column} of row {cell.row}"
+      :pinned(item) => "the move would take item {item} out of the cell that it's pinned to"
     }
   }
 }
@@ -52,7 +62,7 @@ pub spec fn is_first_item_problem(items: [Item], grid: Grid, problem: Problem) -
       and 0 <= first < second
       and items[first].pin is not none
       and items[first].pin == items[second].pin
-    :no_such_neighbor(_) | :own_neighbor(_) => false
+    else => false
   }
 }
 

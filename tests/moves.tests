@@ -1,0 +1,143 @@
+// Cases of moving one item by hand.
+import tilegrid { Cell, Grid, Item, Layout, Options, Pair, Problem, Shape }
+
+data Request { items: List<Item>, grid: Grid, neighbors: List<Pair>, options: Options }
+
+fn Request.layout(self) -> Layout { tilegrid.arrange(@items, @grid, @neighbors, @options) }
+
+fn Request.move(self, layout: Layout, item: Int, to: Cell) -> Layout {
+  tilegrid.move_item(layout, @items, @grid, @neighbors, @options, item, to)
+}
+
+fn cell_at(column: Int, row: Int) -> Cell { Cell { column, row } }
+fn columns(cells: [Cell]) -> List<Int> { cells.map(cell => Int(cell.column)) }
+
+// Five items that are arranged in their own order, in one row of squares.
+fn the_row(pinned: [Int] = []) -> Request {
+  Request {
+    items: List.filled_by(5, i => Item {
+      x: F64(i),
+      y: 0.0,
+      pin: if pinned.has(i) { cell_at(i, 0) } else { none },
+      group: ["A", "A", "B", "A", "B"][i],
+    }),
+    grid: Grid.rectangle(:square, 5, 1),
+    neighbors: [(1, 2)],
+    options: Options { evenness: 0.0, stray_cost: 500_000 },
+  }
+}
+
+// Two neighbors that are arranged with a vacant cell between them.
+fn two_apart() -> Request {
+  Request {
+    items: List.filled_by(2, i => Item { x: F64(i), y: 0.0, group: "A" }),
+    grid: Grid.rectangle(:square, 3, 1),
+    neighbors: [(0, 1)],
+    options: Options { evenness: 0.0, lost_pair_cost: 0 },
+  }
+}
+
+test "a moved item trades cells with whoever was there, even if the cost rises" {
+  row = the_row()
+  arranged = row.layout()
+  expect columns(arranged.cells) == [0, 1, 2, 3, 4] and arranged.lost_neighbors.is_empty()
+  expect arranged.strays == [3, 4] and arranged.cost == 1_000_000
+
+  moved = row.move(arranged, 3, cell_at(2, 0))
+  expect columns(moved.cells) == [0, 1, 3, 2, 4] and moved.cost == 6_000_000
+  expect moved.lost_neighbors == [(1, 2)] and moved.strays.is_empty()
+  expect moved.outlines.map(outline => outline.rings.size) == [1, 1]
+  expect columns(moved.cells_before_swaps) == [0, 1, 2, 3, 4]
+  expect moved.cost_before_swaps == 1_000_000 and moved.targets == arranged.targets
+}
+
+test "a move's result can be moved again, however far" {
+  row = the_row()
+  moved = row.move(row.move(row.layout(), 3, cell_at(2, 0)), 0, cell_at(4, 0))
+  expect columns(moved.cells) == [4, 1, 3, 2, 0] and moved.cost == 39_000_000
+  expect moved.lost_neighbors == [(1, 2)] and moved.strays == [0, 4]
+  expect moved.outlines.map(outline => outline.rings.size) == [2, 2]
+}
+
+test "moving an item back restores the layout, and moving it to its own cell changes nothing" {
+  row = the_row()
+  back = row.move(row.move(row.layout(), 3, cell_at(2, 0)), 3, cell_at(3, 0))
+  expect back == row.layout()
+  expect row.move(back, 3, cell_at(3, 0)) == back
+}
+
+test "an item can move to a vacant cell" {
+  request = two_apart()
+  arranged = request.layout()
+  expect columns(arranged.cells) == [0, 2] and arranged.cost == 0
+  expect arranged.lost_neighbors == [(0, 1)] and arranged.strays == [1]
+
+  moved = request.move(arranged, 1, cell_at(1, 0))
+  expect columns(moved.cells) == [0, 1] and moved.cost == 1_000_000
+  expect moved.lost_neighbors.is_empty() and moved.strays.is_empty()
+
+  rings = moved.outlines[0].rings.map(ring => ring.map(point => (Int(point.x), Int(point.y))))
+  expect rings == [[(2000, 0), (2000, 1000), (0, 1000), (0, 0)]]
+}
+
+test "the reports and the cost after a move go by the cells' shape" {
+  shape = each(Shape.all)
+  cells = List.filled_by(4, i => cell_at(i % 2, i / 2))
+  request = Request {
+    items: cells.map(cell => Item {
+      x: F64(shape.center(cell).x),
+      y: F64(shape.center(cell).y),
+      group: ["A", "B"][cell.row],
+    }),
+    grid: Grid.rectangle(shape, 2, 2),
+    neighbors: [(0, 1), (2, 3)],
+    options: Options { evenness: 0.0, stray_cost: 10_000_000 },
+  }
+
+  expect request.layout().cells == cells
+  moved = request.move(request.layout(), 1, cell_at(1, 1))
+  expect moved.cells == [cells[0], cells[3], cells[2], cells[1]]
+  expect moved.lost_neighbors == if shape is :square { [(0, 1), (2, 3)] } else { [(0, 1)] }
+  expect moved.strays == if shape is :square { [1, 3] } else { [1] }
+  expect moved.cost == match shape {
+    :square => 30_000_000
+    :hex_rows => 15_999_912
+    :hex_columns => 16_000_000
+  }
+}
+
+test "a move needs an item that exists, and a cell that the grid allows" {
+  row = the_row()
+  expect row.move(row.layout(), 5, cell_at(0, 0)) fails :no_such_item(5)
+  expect row.move(row.layout(), -1, cell_at(0, 0)) fails :no_such_item(-1)
+  expect row.move(row.layout(), 0, cell_at(5, 0)) fails :cell_not_allowed(Cell {
+    column: 5,
+    row: 0,
+  })
+
+  expect row.move(row.layout(), 0, cell_at(0, 1)) fails :cell_not_allowed(Cell {
+    column: 0,
+    row: 1,
+  })
+}
+
+test "a layout for a different number of items is refused" {
+  expect the_row().move(two_apart().layout(), 0, cell_at(1, 0)) fails :wrong_item_count(2, 5)
+  expect two_apart().move(the_row().layout(), 0, cell_at(1, 0)) fails :wrong_item_count(5, 2)
+}
+
+test "a pinned item can't be moved or pushed out, but it can stay, and others can pass it" {
+  row = the_row(pinned: [2])
+  arranged = row.layout()
+  expect row.move(arranged, 2, cell_at(3, 0)) fails :pinned(2)
+  expect row.move(arranged, 3, cell_at(2, 0)) fails :pinned(2)
+  expect row.move(arranged, 2, cell_at(2, 0)) == arranged
+  expect columns(row.move(arranged, 1, cell_at(3, 0)).cells) == [0, 3, 2, 1, 4]
+}
+
+test "a refused move says why" {
+  expect "{Problem.wrong_item_count(2, 5)}" == "the layout is for 2 items, and not for 5"
+  expect "{Problem.no_such_item(-1)}" == "item -1 doesn't exist"
+  expect "{Problem.cell_not_allowed(cell_at(5, 0))}" == "the grid doesn't allow column 5 of row 0"
+  expect "{Problem.pinned(2)}" == "the move would take item 2 out of the cell that it's pinned to"
+}
