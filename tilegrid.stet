@@ -9,7 +9,7 @@ import ./src/costs as pricing { Costs, savings_come_from_prices }
 import ./src/geometry { are_touching }
 import ./src/grids
 import ./src/groups { find_strays, is_stray, stray_count }
-import ./src/moves { check_move, move_to }
+import ./src/moves { check_move, check_placement, move_to }
 import ./src/neighbors as pairing {
   are_in_given_order, are_pairs_of, distinct_pairs, lost_count, lost_pairs,
   lost_pairs_keep_their_order,
@@ -252,7 +252,11 @@ pub fn move_item(
 ) -> Layout fails Problem {
   check_items(items, grid)
   check_neighbors(items.size, neighbors)
-  if layout.cells.size != items.size { fail :wrong_item_count(layout.cells.size, items.size) }
+  for size in [layout.cells.size, layout.targets.size, layout.cells_before_swaps.size] {
+    if size != items.size { fail :wrong_item_count(size, items.size) }
+  }
+
+  check_placement(items, grid, layout.cells)
   check_move(items, grid, layout.cells, item, to)
 
   cells = move_to(layout.cells, item, to)

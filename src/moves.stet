@@ -4,6 +4,17 @@ import ./placements { Item }
 import ./problems { Problem }
 import ./shapes { Cell }
 
+// A caller can edit a layout, or give one that was made for other items or another grid.
+pub fn check_placement(items: [Item], grid: Grid, cells: [Cell]) fails Problem {
+  var holders = Map<Cell, Int>()
+  for i, cell in cells {
+    if not grid.cells.has(cell) { fail :outside_grid(i) }
+    if holders.get(cell) is some(first) { fail :shared_cell(first, i) }
+    if items[i].pin is some(pin) and pin != cell { fail :pin_not_kept(i) }
+    holders[cell] = i
+  }
+}
+
 pub fn check_move(items: [Item], grid: Grid, cells: [Cell], item: Int, to: Cell) fails Problem {
   if not 0 <= item < items.size { fail :no_such_item(item) }
   if not grid.cells.has(to) { fail :cell_not_allowed(to) }

@@ -14,6 +14,9 @@ pub type Problem =
   | own_neighbor(item: Int)
   // Only a move by hand has the rest.
   | wrong_item_count(in_layout: Int, items: Int)
+  | outside_grid(item: Int)
+  | shared_cell(first: Int, second: Int)
+  | pin_not_kept(item: Int)
   | no_such_item(item: Int)
   | cell_not_allowed(cell: Cell)
   | pinned(item: Int)
@@ -30,6 +33,9 @@ pub Problem is Shown {
       :own_neighbor(item) => "item {item} is given as its own neighbor"
       :wrong_item_count(in_layout, items) =>
         "the layout is for {in_layout.with_noun("item", "items")}, and not for {items}"
+      :outside_grid(item) => "the layout has item {item} in a cell that the grid doesn't allow"
+      :shared_cell(first, second) => "the layout has items {first} and {second} in the same cell"
+      :pin_not_kept(item) => "the layout doesn't have item {item} in the cell that it's pinned to"
       :no_such_item(item) => "item {item} doesn't exist"
       :cell_not_allowed(cell) => "the grid doesn't allow column {cell.column} of row {cell.row}"
       :pinned(item) => "the move would take item {item} out of the cell that it's pinned to"

@@ -135,6 +135,49 @@ test "a pinned item can't be moved or pushed out, but it can stay, and others ca
   expect columns(row.move(arranged, 1, cell_at(3, 0)).cells) == [0, 3, 2, 1, 4]
 }
 
+test "a move refuses the items and pairs that arranging does" {
+  var row = the_row()
+  layout = row.layout()
+  row.neighbors.push((0, 5))
+  expect row.move(layout, 0, cell_at(1, 0)) fails :no_such_neighbor(5)
+  row.items[3].x = F64.nan()
+  expect row.move(layout, 0, cell_at(1, 0)) fails :not_finite(3)
+}
+
+test "a layout with a list of the wrong size is refused" {
+  (row, to) = (the_row(), cell_at(1, 0))
+  layout = row.layout()
+  expect row.move(Layout { ..layout, cells: [] }, 0, to) fails :wrong_item_count(0, 5)
+  expect row.move(Layout { ..layout, targets: [] }, 0, to) fails :wrong_item_count(0, 5)
+  expect row.move(Layout { ..layout, cells_before_swaps: [] }, 0, to) fails :wrong_item_count(0, 5)
+}
+
+test "a layout with a forbidden cell, a shared cell or a broken pin is refused" {
+  row = the_row(pinned: [4])
+  var layout = row.layout()
+  layout.cells[3] = cell_at(3, 1)
+  expect row.move(layout, 0, cell_at(1, 0)) fails :outside_grid(3)
+  layout.cells[3] = cell_at(4, 0)
+  expect row.move(layout, 0, cell_at(1, 0)) fails :shared_cell(3, 4)
+  layout.cells[4] = cell_at(3, 0)
+  expect row.move(layout, 0, cell_at(1, 0)) fails :pin_not_kept(4)
+}
+
+test "even a move that goes nowhere reports truly on cells that were edited" {
+  row = the_row()
+  var edited = row.layout()
+  edited.cells.swap(2, 3)
+  expect row.move(edited, 0, cell_at(0, 0)) == row.move(row.layout(), 3, cell_at(2, 0))
+}
+
+test "a refused layout says why" {
+  expect "{Problem.outside_grid(3)}"
+    == "the layout has item 3 in a cell that the grid doesn't allow"
+  expect "{Problem.shared_cell(3, 4)}" == "the layout has items 3 and 4 in the same cell"
+  expect "{Problem.pin_not_kept(4)}"
+    == "the layout doesn't have item 4 in the cell that it's pinned to"
+}
+
 test "a refused move says why" {
   expect "{Problem.wrong_item_count(2, 5)}" == "the layout is for 2 items, and not for 5"
   expect "{Problem.no_such_item(-1)}" == "item -1 doesn't exist"
