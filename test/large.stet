@@ -1,6 +1,6 @@
 // Arranges inputs of a real size, and checks the results from outside.
 import random
-import tilegrid { Cell, Grid, Item, Options, Pair }
+import tilegrid { Cell, Grid, Item, Layout, Options, Pair }
 
 fn main() {
   var rng = random.new(7)
@@ -38,10 +38,29 @@ fn check_directions(items: [Item], grid: Grid) {
 
 fn check(name: Str, items: [Item], grid: Grid, neighbors: [Pair], evenness: F64) {
   start = Clock.monotonic()
-  layout = tilegrid.arrange(items, grid, neighbors, Options { evenness })
+  options = Options { evenness }
+  layout = tilegrid.arrange(items, grid, neighbors, options)
+  check_layout(layout, items, grid, neighbors)
+  Console.print("{name}: {layout.lost_neighbors.size} pairs lost, in {Clock.monotonic() - start}")
+  check_move(layout, items, grid, neighbors, options)
+}
+
+fn check_layout(layout: Layout, items: [Item], grid: Grid, neighbors: [Pair]) {
   taken = Set.of(layout.cells)
   lost = neighbors.filter(((a, b)) => not grid.shape.touches(layout.cells[a], layout.cells[b]))
   if taken.size != items.size or not grid.cells.has_all(taken) { panic("an item has no cell") }
   if layout.lost_neighbors != lost { panic("the report is wrong") }
-  Console.print("{name}: {lost.size} pairs lost, in {Clock.monotonic() - start}")
+}
+
+// Moves the first item to the last one's cell, and back.
+fn check_move(layout: Layout, items: [Item], grid: Grid, neighbors: [Pair], options: Options) {
+  (from, to) = (layout.cells[0], layout.cells[items.size - 1])
+  start = Clock.monotonic()
+  moved = tilegrid.move_item(layout, items, grid, neighbors, options, 0, to)
+  Console.print("  and a move in {Clock.monotonic() - start}")
+  check_layout(moved, items, grid, neighbors)
+  if moved.cells[0] != to { panic("the item didn't move") }
+
+  back = tilegrid.move_item(moved, items, grid, neighbors, options, 0, from)
+  if back != layout { panic("moving back didn't restore the layout") }
 }

@@ -161,24 +161,29 @@ test "the cells, the report and the costs are as the spec says" (seed: u32) {
   expect request.penalties(layout.cells) <= request.penalties(layout.cells_before_swaps)
 }
 
+fn Request.lost_as_given(self, cells: [Cell]) -> List<Pair> {
+  var lost = List<Pair>()
+  for (a, b) in @neighbors {
+    if not @touch(cells[a], cells[b]) { lost.push_unique((min(a, b), max(a, b))) }
+  }
+
+  lost
+}
+
 test "lost pairs are listed in the order in which they were first given" (seed: u32) {
   request = random_request(seed, 6, 36)
   layout = request.layout()
-  var lost = List<Pair>()
-  for (a, b) in request.neighbors {
-    if not request.touch(layout.cells[a], layout.cells[b]) {
-      lost.push_unique((min(a, b), max(a, b)))
-    }
-  }
-
-  expect layout.lost_neighbors == lost
+  expect layout.lost_neighbors == request.lost_as_given(layout.cells)
 }
 
 test "each group has an outline around its cells, with a clockwise ring for each piece" (
   seed: u32,
 ) {
   request = random_request(seed, 6, 36)
-  layout = request.layout()
+  expect_true_outlines(request, request.layout())
+}
+
+fn expect_true_outlines(request: Request, layout: Layout) {
   var groups = List<Text>()
   for group in request.items.filter_map(item => item.group) { groups.push_unique(group) }
   expect layout.outlines.map(outline => outline.group) == groups
@@ -225,6 +230,78 @@ test "if strays have a price, no swap is left that would bring one in at a lower
       if not main.any(cell => request.touch(cell, to)) { continue }
       swapped = after_swap(layout.cells, stray, to)
       if request.allows(swapped) { expect request.cost(layout.targets, swapped) >= layout.cost }
+    }
+  }
+}
+
+fn Request.move(self, layout: Layout, item: Int, to: Cell) -> Layout {
+  tilegrid.move_item(layout, @items, @grid, @neighbors, @options, item, to)
+}
+
+test "each move of a series is as the spec says, or is refused for breaking a rule" (seed: u32) {
+  request = random_request(seed, 6, 36)
+  arranged = request.layout()
+  var rng = random.new(~seed), layout = arranged
+  for _ in 0..12 {
+    item = rng.below(request.items.size)
+    to = Cell { column: rng.below(6), row: rng.below(6) }
+    cells = after_swap(layout.cells, item, to)
+    if not request.allows(cells) {
+      expect request.move(layout, item, to) fails :cell_not_allowed(_) | :pinned(_)
+      continue
+    }
+
+    moved = request.move(layout, item, to)
+    expect_true_outlines(request, moved)
+    expect moved == Layout {
+      ..arranged,
+      cells,
+      outlines: moved.outlines,
+      lost_neighbors: request.lost_as_given(cells),
+      strays: request.strays(cells),
+      cost: request.cost(arranged.targets, cells),
+    }
+
+    expect request.move(moved, item, to) == moved
+    expect request.move(moved, item, layout.cells[item]) == layout
+    layout = moved
+  }
+}
+
+// The cells and targets can be anywhere up to the largest coordinates, and the reports are false.
+test "a move in a made-up layout is only refused if two items share a cell" (
+  made_up: Layout,
+  tiles: List<(Cell, Point)>,
+  spare: List<Cell>,
+  shape: Shape,
+  options: Options,
+  to: Cell,
+) {
+  cells = tiles.map(tile => tile.0)
+  layout = Layout {
+    ..made_up,
+    cells,
+    cells_before_swaps: cells,
+    targets: tiles.map(tile => tile.1),
+  }
+
+  request = Request {
+    items: List.filled(cells.size, Item { x: 0.0, y: 0.0, group: "all" }),
+    grid: Grid { shape, cells: Set.of(cells + spare + [to]) },
+    neighbors: List.filled_by(cells.size / 2, i => (i, cells.size - 1 - i)),
+    options,
+  }
+
+  for item in 0..min(cells.size, 3) {
+    if request.allows(cells) {
+      moved = request.move(layout, item, to)
+      expect moved.cells == after_swap(cells, item, to)
+      expect moved.lost_neighbors == request.lost(moved.cells)
+      expect moved.strays == request.strays(moved.cells)
+    } else if request.grid.cells.size < cells.size {
+      expect request.move(layout, item, to) fails :too_few_cells(_, _)
+    } else {
+      expect request.move(layout, item, to) fails :shared_cell(_, _)
     }
   }
 }
