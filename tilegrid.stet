@@ -9,7 +9,9 @@ import ./src/costs as pricing { Costs, savings_come_from_prices }
 import ./src/geometry { are_touching }
 import ./src/grids
 import ./src/groups { find_strays, is_stray, stray_count }
-import ./src/moves { check_move, check_placement, move_to }
+import ./src/moves {
+  can_move, check_move, check_placement, is_move_problem, is_placement_problem, move_to,
+}
 import ./src/neighbors as pairing {
   are_in_given_order, are_pairs_of, distinct_pairs, lost_count, lost_pairs,
   lost_pairs_keep_their_order,
@@ -238,6 +240,26 @@ pub fn arrange(
   }
 }
 
+// The layout could be one for these items on this grid.
+spec fn is_layout_for(items: [Item], grid: Grid, layout: Layout) -> Bool {
+  is_placement(items, grid, layout.cells)
+    and layout.targets.size == items.size
+    and layout.cells_before_swaps.size == items.size
+}
+
+// The problem is true of the layout.
+spec fn is_layout_problem(items: [Item], grid: Grid, layout: Layout, problem: Problem) -> Bool {
+  if problem is :wrong_item_count(found, wanted) {
+    wanted == items.size
+      and found != wanted
+      and (found == layout.cells.size
+        or found == layout.targets.size
+        or found == layout.cells_before_swaps.size)
+  } else {
+    is_placement_problem(items, grid, layout.cells, problem)
+  }
+}
+
 // Returns the layout with one item moved to a cell, and whoever was there in the item's old cell.
 // Pass the items, grid, neighbors and options that the layout was made from. Nothing is arranged
 // again, so the cost may rise.
@@ -250,6 +272,67 @@ pub fn move_item(
   item: Int,
   to: Cell,
 ) -> Layout fails Problem {
+  claim never panics
+  claim succeeds
+    == (can_be_placed(items, grid)
+      and are_pairs_of(items.size, neighbors)
+      and is_layout_for(items, grid, layout)
+      and can_move(items, grid, layout.cells, item, to))
+  claim if fails problem {
+    is_first_item_problem(items, grid, problem)
+      or is_first_pair_problem(items.size, neighbors, problem)
+      or is_layout_problem(items, grid, layout, problem)
+      or is_move_problem(items, grid, layout.cells, item, to, problem)
+  }
+
+  // Every item keeps an allowed cell of its own and its pin, so the result can be moved again.
+  claim if succeeds { is_layout_for(items, grid, result) }
+
+  // The item is in its new cell, whoever was there is in its old one, and nobody else moves.
+  claim if succeeds { result.cells[item] == to }
+  claim if succeeds {
+    every other, was in layout.cells {
+      other == item or result.cells[other] == if was == to { layout.cells[item] } else { was }
+    }
+  }
+
+  claim if succeeds {
+    result.targets == layout.targets
+      and result.cells_before_swaps == layout.cells_before_swaps
+      and result.cost_before_swaps == layout.cost_before_swaps
+  }
+
+  // The cost, both reports and the outlines are those of the new cells, as `arrange` defines them.
+  claim if succeeds {
+    result.cost
+      == displacement(grid.shape, result.targets, result.cells)
+        + options.lost_pair_cost * result.lost_neighbors.size
+        + options.stray_cost * result.strays.size
+  }
+
+  claim if succeeds { are_in_given_order(neighbors, result.lost_neighbors) }
+  claim if succeeds { result.lost_neighbors.all_distinct(pair => pair) }
+  claim if succeeds {
+    every pair: Pair {
+      result.lost_neighbors.has(pair)
+        == (pair.0 < pair.1
+          and (neighbors.has(pair) or neighbors.has((pair.1, pair.0)))
+          and not are_touching(grid.shape, result.cells[pair.0], result.cells[pair.1]))
+    }
+  }
+
+  claim if succeeds {
+    result.strays
+      == range_list(0, items.size).filter(i => is_stray(items, grid.shape, result.cells, i))
+  }
+
+  claim if succeeds { are_one_per_group(items, result.outlines) }
+  claim if succeeds {
+    every outline in result.outlines {
+      encloses_its_group(items, grid.shape, result.cells, outline)
+    }
+  }
+
   check_items(items, grid)
   check_neighbors(items.size, neighbors)
   for size in [layout.cells.size, layout.targets.size, layout.cells_before_swaps.size] {
@@ -263,6 +346,7 @@ pub fn move_item(
   pairs = distinct_pairs(neighbors)
   costs =
     Costs.new(grid.shape, items, layout.targets, pairs, options.lost_pair_cost, options.stray_cost)
+  proof lost_pairs_keep_their_order(grid.shape, cells, neighbors, pairs)
   Layout {
     ..layout,
     outlines: outline_groups(items, grid.shape, cells),

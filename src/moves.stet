@@ -1,13 +1,63 @@
 // Moves one item by hand, whatever that does to the cost.
 import ./grids { Grid }
-import ./placements { Item }
+import ./pieces { after_trade }
+import ./placements { Item, are_distinct, is_placement }
 import ./problems { Problem }
 import ./shapes { Cell }
 
+// The problem is true of the cells.
+pub spec fn is_placement_problem(
+  items: [Item],
+  grid: Grid,
+  cells: [Cell],
+  problem: Problem,
+) -> Bool {
+  cells.size == items.size and match problem {
+    :outside_grid(item) => 0 <= item < cells.size and not grid.cells.has(cells[item])
+    :shared_cell(first, second) =>
+      0 <= first < second < cells.size and cells[first] == cells[second]
+    :pin_not_kept(item) =>
+      0 <= item < cells.size and items[item].pin is some(pin) and pin != cells[item]
+    else => false
+  }
+}
+
+// The problem is true of the move.
+pub spec fn is_move_problem(
+  items: [Item],
+  grid: Grid,
+  cells: [Cell],
+  item: Int,
+  to: Cell,
+  problem: Problem,
+) -> Bool {
+  match problem {
+    :no_such_item(named) => named == item and not 0 <= item < items.size
+    :cell_not_allowed(cell) => cell == to and not grid.cells.has(to)
+    :pinned(pinned) => 0 <= item < cells.size
+      and 0 <= pinned < min(items.size, cells.size)
+      and items[pinned].pin is some(pin)
+      and after_trade(cells, cells[item], to)[pinned] != pin
+    else => false
+  }
+}
+
+// The item exists, and moving it would break no rule of placement.
+pub spec fn can_move(items: [Item], grid: Grid, cells: [Cell], item: Int, to: Cell) -> Bool {
+  0 <= item < cells.size and is_placement(items, grid, after_trade(cells, cells[item], to))
+}
+
 // A caller can edit a layout, or give one that was made for other items or another grid.
 pub fn check_placement(items: [Item], grid: Grid, cells: [Cell]) fails Problem {
+  proved require cells.size == items.size
+  claim succeeds == is_placement(items, grid, cells)
+  claim if fails problem { is_placement_problem(items, grid, cells, problem) }
+
   var holders = Map<Cell, Int>()
   for i, cell in cells {
+    invariant every held, first in holders { 0 <= first < i and cells[first] == held }
+    invariant every done in 0..i { holders.has(cells[done]) }
+
     if not grid.cells.has(cell) { fail :outside_grid(i) }
     if holders.get(cell) is some(first) { fail :shared_cell(first, i) }
     if items[i].pin is some(pin) and pin != cell { fail :pin_not_kept(i) }
@@ -16,6 +66,10 @@ pub fn check_placement(items: [Item], grid: Grid, cells: [Cell]) fails Problem {
 }
 
 pub fn check_move(items: [Item], grid: Grid, cells: [Cell], item: Int, to: Cell) fails Problem {
+  proved require is_placement(items, grid, cells)
+  claim succeeds == can_move(items, grid, cells, item, to)
+  claim if fails problem { is_move_problem(items, grid, cells, item, to, problem) }
+
   if not 0 <= item < items.size { fail :no_such_item(item) }
   if not grid.cells.has(to) { fail :cell_not_allowed(to) }
 
@@ -27,6 +81,9 @@ pub fn check_move(items: [Item], grid: Grid, cells: [Cell], item: Int, to: Cell)
 
 // Returns the cells after the item moves to one, and whoever held that takes the item's old cell.
 pub fn move_to(cells: [Cell], item: Size, to: Cell) -> List<Cell> {
+  proved require item < cells.size, are_distinct(cells)
+  claim result == after_trade(cells, cells[item], to)
+
   var moved = copy cells
   if cells.find(to) is some(holder) { moved[holder] = cells[item] }
   moved[item] = to
