@@ -227,6 +227,8 @@ pub fn arrange(
 
   // The displacement was already the least, so whatever the swaps saved came from the priced terms.
   proof savings_come_from_prices(costs, cells_before_swaps, cells)
+
+  // Leaving out the pairs that touch doesn't reorder the rest.
   proof lost_pairs_keep_their_order(grid.shape, cells, neighbors, pairs)
   Layout {
     outlines: outline_groups(items, grid.shape, cells),
@@ -346,6 +348,8 @@ pub fn move_item(
   pairs = distinct_pairs(neighbors)
   costs =
     Costs.new(grid.shape, items, layout.targets, pairs, options.lost_pair_cost, options.stray_cost)
+
+  // Leaving out the pairs that touch doesn't reorder the rest.
   proof lost_pairs_keep_their_order(grid.shape, cells, neighbors, pairs)
   Layout {
     ..layout,

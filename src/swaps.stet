@@ -169,7 +169,7 @@ pub fn rejoin(items: [Item], grid: Grid, costs: Costs, start: [Cell]) -> List<Ce
   var board = Board.of(items, grid, costs, start)
   loop {
     decreases costs.stated(board.cells)
-    invariant board.is_valid(items, grid, costs)
+    invariant board.is_valid(items, grid, costs)  // No sweep breaks a rule of placement.
     invariant board.cells == start or costs.stated(board.cells) < costs.stated(start)
 
     has_joined = board.sweep_pairs(items, grid, costs)
@@ -199,7 +199,7 @@ fn Board.sweep_pairs(edit self, items: [Item], grid: Grid, costs: Costs) -> Bool
 
   var has_swapped = false
   for at, pair in costs.pairs {
-    invariant @is_valid(items, grid, costs)
+    invariant @is_valid(items, grid, costs)  // No swap breaks a rule of placement.
     invariant has_swapped or every done in 0..at {
       is_settled(items, grid, costs, old @cells, costs.pairs[done])
     }
@@ -266,7 +266,7 @@ fn Board.sweep_strays(edit self, items: [Item], grid: Grid, costs: Costs) -> Boo
 
   var has_swapped = false
   for item in 0..items.size {
-    invariant @is_valid(items, grid, costs)
+    invariant @is_valid(items, grid, costs)  // No swap breaks a rule of placement.
     invariant has_swapped
       or every done in 0..item { is_gathered(items, grid, costs, old @cells, done) }
     invariant if has_swapped {

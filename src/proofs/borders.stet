@@ -173,7 +173,6 @@ proof fn a_shared_side_cancels(shape: Shape, a: Cell, b: Cell, point: Point) {
     a_side_has_a_twin(shape, a, b, 3, point)
     a_side_has_a_twin(shape, a, b, 4, point)
     a_side_has_a_twin(shape, a, b, 5, point)
-    unfold shared_crossings(shape, a, b, 6, point) 7
   }
 }
 

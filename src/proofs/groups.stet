@@ -118,7 +118,7 @@ proof fn only_two_groups_change(groups: Groups, a: Cell, b: Cell, first: Text?, 
   strays_are_in_one_group(items, shape, cells, first, second)
   strays_are_in_one_group(items, shape, after, first, second)
   one_group_rises(groups, first, a, b)
-  one_group_rises(groups, second, a, b)
+  one_group_rises(groups, second, a, b)  // The same goes for the other group.
 }
 
 spec fn follows(groups: Groups, group: Text, a: Cell, b: Cell, takes_part: Bool) -> Bool {

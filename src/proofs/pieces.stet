@@ -530,9 +530,4 @@ proof fn another_piece_only_shrinks(
 
   a_closed_part_bounds_a_piece(pieces.shape, after, start, cell => pieces.piece_of.get(cell) == own)
   prove own.size == piece_size(pieces.shape, pieces.region, start)
-  count_same(
-    pieces.region,
-    cell => pieces.piece_of.get(cell) == own,
-    cell => are_joined(pieces.shape, pieces.region, start, cell),
-  )
 }

@@ -28,8 +28,10 @@ proof fn no_joining_swap_is_left(items: [Item], grid: Grid, costs: Costs, cells:
       }
     }
   } by {
-    // Either item of the pair can be the one that moves.
+    // The pair's first item can be the one that moves.
     a_stuck_item_saves_nothing(items, grid, costs, cells, pair.0, pair.1, other)
+
+    // Or else it's the second.
     a_stuck_item_saves_nothing(items, grid, costs, cells, pair.1, pair.0, other)
   }
 }
