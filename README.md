@@ -73,6 +73,23 @@ A group's *pieces* are its cells, joined wherever two of them touch. Its *main p
 
 On those sheets the price adds about a second at most. It's slower if large groups are mixed all through each other: 10,000 items in two random groups took 1 to 1.5 minutes.
 
+## Moving a tile by hand
+`move_item` takes a layout, the items, grid, neighbors and options that it was made from, an item's index and a cell. To go on from the example at the top, this puts Italy under Ireland:
+
+```stet
+  options = Options { y_axis: :up }
+  moved = tilegrid.move_item(layout, items, grid, neighbors, options, 4, Cell { column: 0, row: 1 })
+  Console.print("The cost went from {layout.cost} to {moved.cost}")
+```
+
+The item goes to that cell, however far away it is, and whoever was there takes its old cell. No other item moves, and nothing is arranged again, so the cost may rise. The `outlines`, `lost_neighbors`, `strays` and `cost` are those of the new cells, while the `targets`, `cells_before_swaps` and `cost_before_swaps` stay as they were. Moving an item to the cell that it's in changes nothing, and you can make another move on any result. On a sheet of 10,000 items, a move takes a few milliseconds.
+
+A move fails with a `Problem` if:
+- the item doesn't exist, or the grid doesn't allow the cell
+- it would take a pinned item out of its cell, whether that's the one that you named or the one in its way. To move it anyway, pass the items without that pin
+- the layout is for a different number of items, or has an item in a forbidden cell, in a shared cell or off its pin
+- `arrange` would refuse the items, grid or neighbors.
+
 ## How well directions are kept
 A grid can't keep every direction. To measure the loss, join each item to its three nearest others. Such a pair is *turned* if the arrow between its cells is more than a right angle from the arrow between its positions, and *far* if its cells are more than three widths apart.
 
@@ -126,6 +143,12 @@ The more a scatter has to be bent to fill its grid, the more pairs land far apar
 - `arrange` fails for the reasons above, and for no others. Its `Problem` is true, and names the first item or pair at fault.
 - A rectangle or a picture allows just the cells that it shows. A picture is refused exactly when it has a mark other than `#`, `.` or a space, or a cell past column or row 99,999. A cell's corners go around just that cell.
 
+**Proved of a move by hand,** for any arguments:
+- It puts the named item in the cell, and whoever was there in that item's old cell. No other item moves, and the targets, the cells before the swaps and their cost stay as they were.
+- Every item still has one allowed cell of its own, and the pins are kept.
+- The cost is the stated one for the new cells, and all that's proved above of both reports and the outlines holds for those cells too.
+- It fails for the reasons above, and for no others. Its `Problem` is true, and it never panics.
+
 The claims measure by their own definitions of centers, distances and cells, in src/geometry.stet, and of pieces, at the top of src/pieces.stet, and the code is proved to agree with those.
 
-**Only tested:** the evening and the breaking of ties, and so that directions are kept and that items are spread over the whole grid; that an outline has a clockwise ring for each piece, and no needless points; how few strays are left, and how few items move; that groups never change the cells before the swaps, or any cell at a stray cost of 0; which fault a refused picture reports; a grid's extent; and that a call ends without a panic. Whole layouts are compared with a slow model, and the search with another implementation. The table of typical figures was only measured.
+**Only tested:** the evening and the breaking of ties, and so that directions are kept and that items are spread over the whole grid; that an outline has a clockwise ring for each piece, and no needless points; how few strays are left, and how few items move; that groups never change the cells before the swaps, or any cell at a stray cost of 0; that moving an item back, or to its own cell, gives the very same layout; which fault a refused picture reports; a grid's extent; that calls end; and that those other than a move don't panic. Whole layouts and series of moves are compared with a slow model, and the search with another implementation. The table of typical figures was only measured.
