@@ -127,28 +127,42 @@ The more a scatter has to be bent to fill its grid, the more pairs land far apar
 - With an outlier that's far off on just one axis, keep the evenness at 0.5 or more. At 0 the scatter is only stretched, so the outlier squashes the rest into a line. About 10% to 20% of their pairs are then turned, and 15% to 30% are far.
 
 ## How sure it is
-**Checked on every call.** The search for the assignment isn't proved. Its answer is checked, and a wrong one would panic. It's proved that an answer which passes the check:
+**Checked on every call of `arrange`.** The search that finds `cells_before_swaps` isn't proved. Its answer is checked, and a wrong one would panic. It's proved that an answer which passes the check:
 - gives every item exactly one allowed cell, shares no cell, and keeps every pin
 - has the least total displacement from the targets, of all the placements that do so.
 
 **Proved,** for calls that return:
 - Swaps keep every item in one allowed cell of its own, and keep the pins.
-- A swap is accepted only if it lowers the cost, and the costs in the layout are the ones stated above. Both include the strays.
-- Swapping goes on until no item of a lost pair can be swapped to a cell beside the other at a lower cost, and, if strays have a price, until no stray can be swapped to a cell beside its main piece at a lower cost. The two priced terms together never rise, so at a stray cost of 0 it never leaves more pairs lost than it started with. The final cost may not be the least possible, since swaps are made one at a time.
-- The report lists exactly the neighbor pairs whose cells don't touch, once each, in the order in which they were first given. Two cells touch exactly when their centers are at most a cell's width apart, and they aren't the same cell.
-- The report lists exactly the items outside their group's main piece, in rising order.
-- Each group has one outline, in the order of their first items. Together its rings go once clockwise around every `Point` in the group's cells, and around no other. How they're divided into rings is only tested.
-- At evenness 0, a target is its item's position, stretched over the cells' centers and rounded. No two are then in the opposite order from their positions on either axis, though that's only tested if positions are too far apart to subtract as floats.
-- At any other evenness, a target is that part of the way to its evened position, kept inside the rectangle around the centers. Pins, groups and neighbors play no part. *Nothing is proved about where the evened positions are,* so at the default it's only tested that the targets follow the positions.
-- `arrange` fails for the reasons above, and for no others. Its `Problem` is true, and names the first item or pair at fault.
-- A rectangle or a picture allows just the cells that it shows. A picture is refused exactly when it has a mark other than `#`, `.` or a space, or a cell past column or row 99,999. A cell's corners go around just that cell.
+- A swap is accepted only if it lowers the cost. Both of a layout's costs follow the formula above.
+- When swapping stops, no swap that puts one item of a lost pair beside the other would lower the cost. If strays have a price, neither would one that puts a stray beside its main piece. The final cost may still not be the least possible.
+- Lost pairs and strays together cost no more at the end than before the swaps. So at a stray cost of 0, no more pairs are lost at the end than at the start.
+- `lost_neighbors` lists exactly the neighbor pairs whose cells don't touch, once each, in the order in which they were first given. Two different cells touch if their centers are at most a cell's width apart.
+- `strays` lists exactly the items outside their group's main piece, in rising order.
+- Each group has one outline, which encloses its cells and nothing else. The outlines are in the order of their groups' first items.
+- At evenness 0, a target is its item's position, stretched over the cells' centers and rounded. No two targets are then in the opposite order from their positions on either axis, though that's only tested if positions are too far apart to subtract as floats.
+- At any other evenness, a target lies between its stretched position and its evened one: halfway at 0.5, and all the way at 1. It stays inside the rectangle around the cells' centers. Pins, groups and neighbors never affect a target.
+- `arrange` fails for the reasons under "What you give it", and for no others. Its `Problem` is true, and names the first item or pair at fault.
+- A rectangle or a picture allows just the cells that it shows. A picture is refused exactly when it has a mark other than `#`, `.` or a space, or a cell past column or row 99,999.
+- A cell's corners go around just that cell.
 
-**Proved of a move by hand,** for any arguments:
+**Proved of a move by hand:**
 - It puts the named item in the cell, and whoever was there in that item's old cell. No other item moves, and the targets, the cells before the swaps and their cost stay as they were.
 - Every item still has one allowed cell of its own, and the pins are kept.
-- The cost is the stated one for the new cells, and all that's proved above of both reports and the outlines holds for those cells too.
-- It fails for the reasons above, and for no others. Its `Problem` is true, and it never panics.
+- The `cost`, `lost_neighbors`, `strays` and `outlines` are true of the new cells, by the rules above.
+- It fails for the reasons under "Moving a tile by hand", and for no others. Its `Problem` is true.
+- It never panics. But making a `Cell` that's out of range does, so check before you step left of column 0 or above row 0.
 
-The claims measure by their own definitions of centers, distances and cells, in src/geometry.stet, and of pieces, at the top of src/pieces.stet, and the code is proved to agree with those.
+A move goes by the items, grid, neighbors and options that you pass it. Nothing checks that they're the very ones that the layout was made from.
 
-**Only tested:** the evening and the breaking of ties, and so that directions are kept and that items are spread over the whole grid; that an outline has a clockwise ring for each piece, and no needless points; how few strays are left, and how few items move; that groups never change the cells before the swaps, or any cell at a stray cost of 0; that moving an item back, or to its own cell, gives the very same layout; which fault a refused picture reports; a grid's extent; that calls end; and that those other than a move don't panic. Whole layouts and series of moves are compared with a slow model, and the search with another implementation. The table of typical figures was only measured.
+The proofs' definitions of centers, distances and cells are in src/geometry.stet, and those of pieces are at the top of src/pieces.stet. The code is proved to agree with them.
+
+**Only tested:**
+- That directions are kept, and that items are spread over the whole grid. *Nothing is proved about where the evened positions are,* or how ties are broken. So at the default evenness, no proof says that an item's cell follows its position, and REVIEWS.md has cases in which it doesn't.
+- That an outline has a clockwise ring for each piece, and no needless points.
+- How few strays are left, and how few items move to bring the others in.
+- That groups never change the cells before the swaps, or any cell at a stray cost of 0.
+- That moving an item back, or to its own cell, gives the very same layout.
+- Which fault a refused picture reports, and a grid's extent.
+- That calls end, and that those other than a move don't panic.
+
+The tests compare whole layouts and series of moves with a slow model, and the search with another implementation. The times and the typical figures were only measured.
