@@ -17,6 +17,7 @@
 11. A move changes the cells of two items at most: the one that I named, and the one that was in its new cell.
 12. After a move, the outlines, both reports and the cost are true of the cells that I'm given.
 13. A move that can't be made fails with a problem that says why, and never panics.
+14. Shifting a grid and its pins shifts the layout and changes nothing else, so long as hexagons keep their stagger.
 
 Rules 8 and 9 have five settled limits:
 - At evenness 0, the targets win beside an outlier that's far off on just one axis, so close pairs may turn.

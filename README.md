@@ -47,7 +47,7 @@ Lengths are whole numbers, in which a cell is 1,000 wide (`cell_width`), so movi
 | `Options.lost_pair_cost` | 4,000,000 by default. At 0, nothing is swapped for a pair. |
 | `Options.stray_cost` | 0 by default, at which nothing holds a group together. Use 100,000,000 to keep groups in one piece. |
 
-Choose a grid with few spare cells, since items that are spread over a roomy one seldom touch. For a map, draw its outline as a picture, or lower the evenness.
+Choose a grid with few spare cells, since items that are spread over a roomy one seldom touch. For a map, draw its outline as a picture, or lower the evenness. A blank margin does no harm: shifting a grid and its pins shifts the layout and changes nothing else, so long as hexagons keep their stagger.
 
 `arrange` fails with a `Problem` if there are too few cells, a position isn't finite, a pin is on a cell that's forbidden or already pinned, or a pair doesn't name two different items. A column, a row or an option that's out of range panics where you make it, so check outside input first, as with `Coordinate.of(n)`.
 
@@ -160,6 +160,7 @@ The proofs' definitions of centers, distances and cells are in src/geometry.stet
 - That directions are kept, and that items are spread over the whole grid. *Nothing is proved about where the evened positions are,* or how ties are broken. So at the default evenness, no proof says that an item's cell follows its position, and REVIEWS.md has cases in which it doesn't.
 - That an outline has a clockwise ring for each piece, and no needless points.
 - How few strays are left, and how few items move to bring the others in.
+- That shifting a grid only shifts the layout.
 - That groups never change the cells before the swaps, or any cell at a stray cost of 0.
 - That moving an item back, or to its own cell, gives the very same layout.
 - Which fault a refused picture reports, and a grid's extent.

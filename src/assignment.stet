@@ -48,9 +48,12 @@ fn propose(
   positions: [Place],
 ) -> (List<Cell>, Map<Cell, Int>) {
   open = open_cells(items, grid)
-  centers = open.map(cell => grid.shape.center(cell))
   free = List.filled_by(items.size, i => i).filter(i => items[i].pin is none)
-  free_targets = free.map(i => targets[i])
+
+  // Which of the cheapest matchings is found depends on the origin, so the margin is left out.
+  margin = grid.margin()
+  centers = open.map(cell => grid.shape.center(cell).seen_from(margin))
+  free_targets = free.map(i => targets[i].seen_from(margin))
   var matching = cheapest_matching(free_targets, centers)
 
   // Prices that show one matching to be the cheapest do so for any other that's as cheap.

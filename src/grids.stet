@@ -1,4 +1,5 @@
 // The cells that items are allowed to take.
+import ./geometry { center_of }
 import ./shapes { Cell, Coordinate, Point, Shape, max_span }
 
 // A number of columns or rows.
@@ -85,4 +86,19 @@ pub fn Grid.extent(self) -> Point {
   }
 
   extent
+}
+
+// Returns the width and the height of the blank space to the left of every cell, and above them
+// all.
+internal fn Grid.margin(self) -> Point {
+  claim every cell in @cells {
+    result.x <= center_of(@shape, cell).x and result.y <= center_of(@shape, cell).y
+  }
+
+  centers = @cells.keys().map(cell => @shape.center(cell))
+  first = @shape.center(Cell { column: 0, row: 0 })
+  Point {
+    x: (centers.map(center => center.x).min() else first.x) - first.x,
+    y: (centers.map(center => center.y).min() else first.y) - first.y,
+  }
 }

@@ -32,6 +32,11 @@ pub type Shape = square | hex_rows | hex_columns
 // the first four.
 pub type Side = Int where 0 <= it < 6
 
+// The same point, measured from an origin that's above it and to its left.
+internal fn Point.seen_from(self, origin: Point) -> Point {
+  Point { x: @x - origin.x, y: @y - origin.y }
+}
+
 pub fn squared_distance(a: Point, b: Point) -> Int {
   claim result == squared_gap(a, b)
 

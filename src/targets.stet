@@ -19,9 +19,19 @@ pub spec fn positions_of(items: [Item], y_axis: YAxis) -> [Place] {
   items.map(item => vec2(item.x, if y_axis is :down { item.y } else { -item.y }))
 }
 
-spec fn centers_of(grid: Grid) -> [Place] {
-  grid.cells.keys()
-    .map(cell => vec2(F64(center_of(grid.shape, cell).x), F64(center_of(grid.shape, cell).y)))
+spec fn centers_of(grid: Grid, origin: Point) -> [Place] {
+  grid.cells.keys().map(
+    cell => vec2(
+      F64(center_of(grid.shape, cell).x - origin.x),
+      F64(center_of(grid.shape, cell).y - origin.y),
+    )
+  )
+}
+
+spec fn are_shifted(points: [Point], shift: Point, shifted: [Point]) -> Bool {
+  shifted.size == points.size and every i, point in points {
+    shifted[i].x == point.x + shift.x and shifted[i].y == point.y + shift.y
+  }
 }
 
 // Returns the items' positions, with y growing down as the grid's does.
@@ -36,16 +46,24 @@ pub fn find_targets(items: [Item], grid: Grid, y_axis: YAxis, evenness: Evenness
   require items.size <= grid.cells.size
   proved require every item in items { item.x.is_finite() and item.y.is_finite() }
   claim result.size == items.size
-  claim items.is_empty() or result == aim(positions_of(items, y_axis), centers_of(grid), evenness)
+  claim items.is_empty()
+    or are_shifted(
+      aim(positions_of(items, y_axis), centers_of(grid, grid.margin()), evenness),
+      grid.margin(),
+      result,
+    )
   claim if evenness == 0.0 and have_finite_gaps(positions_of(items, y_axis)) {
     keep_their_order(positions_of(items, y_axis), result)
   }
 
   if items.is_empty() { return [] }
   positions = screen_positions(items, y_axis)
-  centers = grid.cells.keys().map(cell => place_of(grid.shape.center(cell)))
-  prove identical(centers, centers_of(grid))
-  aim(positions, centers, evenness)
+
+  // Floats round differently at each size, so the margin is left out until the targets are whole.
+  margin = grid.margin()
+  centers = grid.cells.keys().map(cell => place_of(grid.shape.center(cell).seen_from(margin)))
+  prove identical(centers, centers_of(grid, margin))
+  aim(positions, centers, evenness).map(at => Point { x: at.x + margin.x, y: at.y + margin.y })
 }
 
 fn aim(positions: [Place], centers: [Place], evenness: Evenness) -> List<Point> {
