@@ -85,11 +85,30 @@ test "items that coincide or are in a line don't stay in a line" {
   expect ninths(cells, 24).count(part => part > 0.0) >= 7
 }
 
-test "a row stays a row if it's very short, or its grid is too narrow for two" {
+test "a row stays a row if it's very short, or its grid has no room for it" {
   (count, columns, rows) = each((4, 5, 5), (8, 24, 3))
   items = List.filled_by(count, i => Item { x: F64(i), y: 0.0 })
   cells = tilegrid.arrange(items, Grid.rectangle(:square, columns, rows)).cells
   expect cells.all(cell => cell.row == rows / 2) and cells.map(cell => cell.column).is_sorted()
+}
+
+fn level_line(count: Size) -> List<Item> { List.filled_by(count, i => Item { x: F64(i), y: 0.0 }) }
+
+test "a level line reaches the top and bottom thirds of a rectangle that has room for it" {
+  (count, shape, columns, rows, top, bottom) = each(
+    (52, Shape.hex_rows, 100, 10, 3, 6),
+    (5, :hex_rows, 21, 21, 7, 13),
+    (6, :square, 7, 5, 1, 3),
+  )
+  cells = tilegrid.arrange(level_line(count), Grid.rectangle(shape, columns, rows)).cells
+  expect cells.any(cell => cell.row <= top) and cells.any(cell => cell.row >= bottom)
+}
+
+test "five items at one point reach all four outer thirds of 21 by 21 hexagons" {
+  items = List.filled(5, Item { x: 0.0, y: 0.0 })
+  cells = tilegrid.arrange(items, Grid.rectangle(:hex_columns, 21, 21)).cells
+  expect cells.any(cell => cell.column <= 7) and cells.any(cell => cell.column >= 13)
+  expect cells.any(cell => cell.row <= 6) and cells.any(cell => cell.row >= 14)
 }
 
 test "100 scattered items use all four rows of a strip that's 100 cells long" {
