@@ -111,6 +111,62 @@ test "five items at one point reach all four outer thirds of 21 by 21 hexagons" 
   expect cells.any(cell => cell.row <= 6) and cells.any(cell => cell.row >= 14)
 }
 
+type Line = level | upright | point
+
+// Whether parts of the cells are in both the first and the last third of a length.
+fn reach_outer_thirds(coordinates: [Int], length: Int) -> Bool {
+  coordinates.any(at => 3 * at < length) and coordinates.any(at => 3 * at > 2 * length)
+}
+
+fn expect_spread_if_roomy(line: Line, stops: [F64], grid: Grid) {
+  items = stops.map(stop => Item {
+    x: if line is :level { stop } else { 0.0 },
+    y: if line is :upright { stop } else { 0.0 },
+  })
+
+  corners = tilegrid.arrange(items, grid).cells.flat_map(cell => grid.shape.corners(cell))
+  (width, height) = (grid.extent().x, grid.extent().y)
+  if line is not :upright and items.size * height >= 4 * width {
+    expect reach_outer_thirds(corners.map(corner => Int(corner.y)), height)
+  }
+
+  if line is not :level and items.size * width >= 4 * height {
+    expect reach_outer_thirds(corners.map(corner => Int(corner.x)), width)
+  }
+}
+
+// The counts are near the least that has room, and a line's items may be uneven or coincide.
+test "five or more items in a line reach both outer thirds of any rectangle that has room" (
+  seed: u32,
+  shape: Shape,
+  line: Line,
+) {
+  var rng = random.new(seed)
+  for _ in 0..8 {
+    (long, short) = (rng.between(5, [12, 40, 150][rng.below(3)]), rng.between(1, 12))
+    (columns, rows) = if rng.chance(0.5) { (long, short) } else { (short, long) }
+    grid = Grid.rectangle(shape, columns, rows)
+    (width, height) = (grid.extent().x, grid.extent().y)
+    least = if line is :upright {
+      (4 * height).ceil_div(width)
+    } else {
+      (4 * width).ceil_div(height)
+    }
+
+    count = max(5, least) + [0, 0, 1, rng.below(20)][rng.below(4)]
+    if count > grid.cells.size { continue }
+    (is_even, values) = (rng.chance(0.5), rng.between(2, 30))
+    stops = List.filled_by(count, i => if is_even { F64(i) } else { 2.0.powi(rng.below(values)) })
+    expect_spread_if_roomy(line, stops, grid)
+  }
+}
+
+test "a few items reach both outer thirds of a very long rectangle" {
+  (columns, rows) = each((111, 1), (435, 3), (3, 435))
+  stops = List.filled_by(each(5..8), i => F64(i))
+  expect_spread_if_roomy(each(Line.all), stops, Grid.rectangle(each(Shape.all), columns, rows))
+}
+
 test "100 scattered items use all four rows of a strip that's 100 cells long" {
   var rng = random.new(1)
   cells = tilegrid.arrange(items_of(edit rng, :even, 100), Grid.rectangle(:square, 100, 4)).cells
