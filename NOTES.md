@@ -2,6 +2,7 @@
 
 ## Open questions
 - **May a move by hand override a pin?** It may not here. The ticket moves any item to any allowed cell and doesn't mention pins, but rule 3 always holds. So a move fails if it would take a pinned item out of its cell, whether that's the item that I named or the one in its way.
+- **Does the rule on room for a line hold beside pinned items?** Here it's for lines in which no item is pinned. A pin never shifts another item's target, so if some are pinned, those may be the very ones that were aimed at the top or the bottom.
 
 ## Rules that must always hold
 1. Every item gets exactly one cell, and it's one that the grid allows. This and the next two hold at any stray cost, and after any move by hand.
@@ -29,7 +30,7 @@ Rules 8 and 9 have five settled limits:
 ## Other rules
 - Each axis is stretched separately, so the scatter's proportions give way to the grid's. If all the items have the same x, or the same y, they start from the middle of that axis.
 - At evenness 1, a far outlier doesn't squash the other items together, and items that coincide are spread too.
-- At evenness 1, five or more items that lie in a line are spread across the grid too, unless it's too narrow for two evenly spaced lines of them.
+- README.md's rule on room for a line is for rectangles, and for level and upright lines. At evenness 1, any other line of five or more items is spread across the grid if two evenly spaced lines of them would fit.
 - A pinned item counts in the evening like any other, so a pin never shifts another item's target. Its own displacement counts in the cost.
 - Before any swap, two items that aren't pinned only lose their order on one axis, without keeping it on the other, if trading their cells would add displacement.
 - The layout can depend on the order of the items and the pairs, even if no positions tie, but never on the order of the grid's cells.

@@ -126,6 +126,11 @@ The more a scatter has to be bent to fill its grid, the more pairs land far apar
 - Pins and swaps can turn more pairs, and in a scatter of a few dozen items each pair counts for over 1%.
 - With an outlier that's far off on just one axis, keep the evenness at 0.5 or more. At 0 the scatter is only stretched, so the outlier squashes the rest into a line. About 10% to 20% of their pairs are then turned, and 15% to 30% are far.
 
+## Items in a line
+A rectangle has *room* for a level line if the number of items times its height is at least four times its width. Go by its extent, less any blank margin. Then, at evenness 1, five or more items in a level line reach its top and bottom thirds before any swap, if none is pinned. Part of a cell is enough. Upright lines go likewise, and items that all coincide count as both.
+
+So six items in a row are spread up and down 7 by 5 squares, while eight on 24 by 3 have no room, and stay in the middle row in their order.
+
 ## How sure it is
 **Checked on every call of `arrange`.** The search that finds `cells_before_swaps` isn't proved. Its answer is checked, and a wrong one would panic. It's proved that an answer which passes the check:
 - gives every item exactly one allowed cell, shares no cell, and keeps every pin
@@ -160,6 +165,7 @@ The proofs' definitions of centers, distances and cells are in src/geometry.stet
 - That directions are kept, and that items are spread over the whole grid. *Nothing is proved about where the evened positions are,* or how ties are broken. So at the default evenness, no proof says that an item's cell follows its position, and REVIEWS.md has cases in which it doesn't.
 - That an outline has a clockwise ring for each piece, and no needless points.
 - How few strays are left, and how few items move to bring the others in.
+- That a line reaches the outer thirds of a rectangle that has room.
 - That shifting a grid only shifts the layout.
 - That groups never change the cells before the swaps, or any cell at a stray cost of 0.
 - That moving an item back, or to its own cell, gives the very same layout.

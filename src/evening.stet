@@ -7,9 +7,11 @@
 import math { pi }
 import vectors { vec2 }
 import ./bounds { Bounds, Place }
-import ./shapes { cell_width }
+import ./shapes { Point, cell_width }
 import ./smoothing { smooth }
 import ./untangling { snap, untangle }
+
+const axes: List<Place> = [vec2(1.0, 0.0), vec2(0.0, 1.0)]
 
 // Each round uses one fan of evenly spaced directions. The fans take turns, since a single one lets
 // places settle along a line that looks even from all of its directions.
@@ -34,12 +36,13 @@ const longest_kept_line = 4
 const reach_from_center = 0.49
 const reach_from_spot = 0.75
 
-// The places can be on any scale. The centers and the result are in a Point's units.
-pub fn even_out(places: [Place], centers: [Place]) -> List<Place> {
+// The places can be on any scale. The centers and the result are in a Point's units, and so is the
+// size of the rectangle that the cells fill, if they do.
+pub fn even_out(places: [Place], centers: [Place], rectangle: Point? = none) -> List<Place> {
   require 0 < places.size <= centers.size
   claim result.size == places.size
 
-  var spots = find_spots(places, centers)
+  var spots = find_spots(places, centers, rectangle)
   is_full = places.size == centers.size
   if is_full { snap(edit spots, centers) }
 
@@ -78,21 +81,37 @@ fn pull_in_outliers(places: [Place]) -> List<Place> {
 }
 
 // Returns a spot for each place, which is in the right part of the grid.
-fn find_spots(places: [Place], centers: [Place]) -> List<Place> {
+fn find_spots(places: [Place], centers: [Place], rectangle: Point?) -> List<Place> {
   claim result.size == places.size
 
   // The first step only compares coordinates, so a far outlier can't squash the rest together.
   xs = by_rank(places.map(place => place.x), shares(centers, vec2(1.0, 0.0), places.size))
   ys = by_rank(places.map(place => place.y), shares(centers, vec2(0.0, 1.0), places.size))
   var evened = List.filled_by(places.size, i => vec2(xs[i], ys[i]))
-  spread(edit evened, centers)
-  if break_up_line(edit evened, centers) { spread(edit evened, centers) }
+  spread(edit evened, centers, rectangle)
+  if break_up_line(edit evened, centers, rectangle) { spread(edit evened, centers, rectangle) }
+
+  // On a very long grid, the rounds can still leave a few spots huddled on one axis.
+  for axis in axes {
+    if is_needless_line(evened, centers, rectangle, axis) {
+      order = ranking(evened.map(spot => spot.dot(axis)))
+      line_up(edit evened, order, axis, shares(centers, axis, evened.size))
+    }
+  }
+
   evened
+}
+
+// Moves the spots along a direction, so that the nth of them in the order is at the nth stop.
+fn line_up(edit spots: List<Place>, order: [Int], direction: Place, stops: [F64]) {
+  for rank, i in order {
+    spots[i] += direction.scale(stops[rank] - spots[i].dot(direction))
+  }
 }
 
 // Runs the rounds. A grid that's too long for them is widened while they run, unless that would
 // scatter a line of separate spots that has no room to be two.
-fn spread(edit spots: List<Place>, centers: [Place]) {
+fn spread(edit spots: List<Place>, centers: [Place], rectangle: Point?) {
   // A sum of floats depends on their order, and a layout mustn't depend on the order of the cells.
   along = long_axis(centers.sorted_by(center => (center.y, center.x)))
   across = vec2(-along.y, along.x)
@@ -100,7 +119,7 @@ fn spread(edit spots: List<Place>, centers: [Place]) {
   // A cell has a breadth of its own, even where the centers are all in one row.
   elongation = breadth(centers, along) / max(breadth(centers, across), F64(cell_width) / 2.0)
   keeps_line = is_line(spots, centers, across)
-    and not fits_two_lines(spots.size, centers, across)
+    and not fits_two_lines(spots.size, centers, rectangle, across)
     and spots.all(spot => spots.count(other => other == spot) == 1)
   factor = if keeps_line { 1.0 } else { max(1.0, elongation / max_elongation) }
 
@@ -134,13 +153,10 @@ fn run_rounds(edit evened: List<Place>, centers: [Place]) {
 // The rounds can leave spots in a line, since every direction sees those in the same order, and
 // their pulls to either side cancel. If so, and the grid is wide enough for two lines, this deals
 // the spots to its two sides in turn, and returns true.
-fn break_up_line(edit spots: List<Place>, centers: [Place]) -> Bool {
-  if spots.size <= longest_kept_line { return false }
+fn break_up_line(edit spots: List<Place>, centers: [Place], rectangle: Point?) -> Bool {
   along = long_axis(spots)
   across = vec2(-along.y, along.x)
-  if not is_line(spots, centers, across) or not fits_two_lines(spots.size, centers, across) {
-    return false
-  }
+  if not is_needless_line(spots, centers, rectangle, across) { return false }
 
   goals = shares(centers, across, 2)
   for rank, i in ranking(spots.map(spot => spot.dot(along))) {
@@ -150,12 +166,23 @@ fn break_up_line(edit spots: List<Place>, centers: [Place]) -> Bool {
   true
 }
 
+fn is_needless_line(spots: [Place], centers: [Place], rectangle: Point?, across: Place) -> Bool {
+  spots.size > longest_kept_line
+    and is_line(spots, centers, across)
+    and fits_two_lines(spots.size, centers, rectangle, across)
+}
+
 fn is_line(spots: [Place], centers: [Place], across: Place) -> Bool {
   breadth(spots, across) < breadth(centers, across) * least_breadth
 }
 
-fn fits_two_lines(spot_count: Size, centers: [Place], across: Place) -> Bool {
-  breadth(centers, across) >= spacing(spot_count, centers.size)
+// The centers only give an estimate, which runs low for hexagons or an odd number of rows. So a
+// rectangle also has README.md's exact rule.
+fn fits_two_lines(spot_count: Size, centers: [Place], rectangle: Point?, across: Place) -> Bool {
+  if breadth(centers, across) >= spacing(spot_count, centers.size) { return true }
+  size = rectangle else return false
+  is_level = across.y.abs() >= across.x.abs()
+  if is_level { spot_count * size.y >= 4 * size.x } else { spot_count * size.x >= 4 * size.y }
 }
 
 // How far apart the means of the places' two halves are, along a direction.

@@ -102,3 +102,12 @@ internal fn Grid.margin(self) -> Point {
     y: (centers.map(center => center.y).min() else first.y) - first.y,
   }
 }
+
+// Returns the grid's extent without its margin, if its cells fill a block of columns and rows.
+internal fn Grid.rectangle_size(self) -> Point? {
+  cells = @cells.keys()
+  (columns, rows) = (cells.map(cell => cell.column), cells.map(cell => cell.row))
+  column_count = (try columns.max()) - (try columns.min()) + 1
+  row_count = (try rows.max()) - (try rows.min()) + 1
+  if cells.size == column_count * row_count { @extent().seen_from(@margin()) } else { none }
+}

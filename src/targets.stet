@@ -48,7 +48,12 @@ pub fn find_targets(items: [Item], grid: Grid, y_axis: YAxis, evenness: Evenness
   claim result.size == items.size
   claim items.is_empty()
     or are_shifted(
-      aim(positions_of(items, y_axis), centers_of(grid, grid.margin()), evenness),
+      aim(
+        positions_of(items, y_axis),
+        centers_of(grid, grid.margin()),
+        grid.rectangle_size(),
+        evenness,
+      ),
       grid.margin(),
       result,
     )
@@ -63,10 +68,11 @@ pub fn find_targets(items: [Item], grid: Grid, y_axis: YAxis, evenness: Evenness
   margin = grid.margin()
   centers = grid.cells.keys().map(cell => place_of(grid.shape.center(cell).seen_from(margin)))
   prove identical(centers, centers_of(grid, margin))
-  aim(positions, centers, evenness).map(at => Point { x: at.x + margin.x, y: at.y + margin.y })
+  aim(positions, centers, grid.rectangle_size(), evenness)
+    .map(at => Point { x: at.x + margin.x, y: at.y + margin.y })
 }
 
-fn aim(positions: [Place], centers: [Place], evenness: Evenness) -> List<Point> {
+fn aim(positions: [Place], centers: [Place], rectangle: Point?, evenness: Evenness) -> List<Point> {
   require 0 < positions.size <= centers.size
   proved require are_finite(positions)
   proved require every center in centers { 0.0 <= center.x <= 1e9 and 0.0 <= center.y <= 1e9 }
@@ -82,7 +88,14 @@ fn aim(positions: [Place], centers: [Place], evenness: Evenness) -> List<Point> 
   }
 
   claim if evenness != 0.0 {
-    are_between(bounds, scatter, positions, even_out(positions, centers), evenness, result)
+    are_between(
+      bounds,
+      scatter,
+      positions,
+      even_out(positions, centers, rectangle),
+      evenness,
+      result,
+    )
   }
 
   claim if evenness == 0.0 and have_finite_gaps(positions) { keep_their_order(positions, result) }
@@ -98,7 +111,7 @@ fn aim(positions: [Place], centers: [Place], evenness: Evenness) -> List<Point> 
     return targets
   }
 
-  evened = even_out(positions, centers)
+  evened = even_out(positions, centers, rectangle)
   List.filled_by(positions.size, i => {
     room.nearest_point(stretched[i].scale(1.0 - evenness) + evened[i].scale(evenness))
   })
