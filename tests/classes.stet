@@ -12,7 +12,7 @@ pub fn classes(count: Size) -> List<Item> {
   items
 }
 
-fn draw(edit state: Int) -> Int {
+pub fn draw(edit state: Int) -> Int {
   state = state * 48_271 % 2_147_483_647
   state % 1000
 }
