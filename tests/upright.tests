@@ -1,9 +1,10 @@
 // Checks that evening out doesn't turn a scatter over, from what a caller can see.
+import random
 import tilegrid { Grid, Item, Shape }
 import ./classes { draw }
 
-// On either axis, more pairs have their centers in the opposite order than in the same order.
-fn is_turned_over(items: [Item], grid: Grid) -> Bool {
+// On each axis, how many more pairs have their centers in the same order than in the opposite one.
+fn leads(items: [Item], grid: Grid) -> (Int, Int) {
   centers = tilegrid.arrange(items, grid).cells_before_swaps.map(cell => grid.shape.center(cell))
   var across = 0, down = 0
   for i, a in items {
@@ -13,6 +14,11 @@ fn is_turned_over(items: [Item], grid: Grid) -> Bool {
     }
   }
 
+  (across, down)
+}
+
+fn is_turned_over(items: [Item], grid: Grid) -> Bool {
+  (across, down) = leads(items, grid)
   across < 0 or down < 0
 }
 
@@ -44,4 +50,51 @@ test "at most 4 of 200 drawn scatters are turned over on a long grid" {
   }
 
   expect turned_over <= 4
+}
+
+type Scatter = even | sloping | clusters | skewed | rounded
+
+fn items_of(edit rng: random.Rng, scatter: Scatter, count: Size) -> List<Item> {
+  hubs = List.filled_by(rng.between(2, 5), _ => (rng.float() * 6.0, rng.float() * 6.0))
+  List.filled_by(count, i => {
+    (x, y) = (rng.float(), rng.float())
+    match scatter {
+      :even => Item { x, y }
+      :sloping => Item { x, y: x + y / 5.0 }
+      :clusters => Item { x: x + hubs[i % hubs.size].0, y: y + hubs[i % hubs.size].1 }
+      :skewed => Item { x: (8.0 * x).exp(), y: (8.0 * y).exp() }
+      :rounded => Item { x: (10.0 * x).floor(), y: (3.0 * y).floor() }
+    }
+  })
+}
+
+test "at most 2% of scatters of any kind are turned over, however long and roomy the rectangle" {
+  set_time_limit(120s)
+  (shape, scatter) = (each(Shape.all), each(Scatter.all))
+  var rng = random.new(1), turned_over = 0
+  for _ in 0..100 {
+    short = rng.between(2, [2, 4, 8][rng.below(3)])
+    long = short * rng.between(1, [5, 40][rng.below(2)])
+    (columns, rows) = if rng.chance(0.5) { (long, short) } else { (short, long) }
+    count = rng.between(2, min(columns * rows, [6, 12, 40][rng.below(3)]))
+    items = items_of(edit rng, scatter, count)
+    turned_over += Int(is_turned_over(items, Grid.rectangle(shape, columns, rows)))
+  }
+
+  expect turned_over <= 2
+}
+
+// Rows that were dealt at random would only be turned over half of the time. Two rows can give a
+// lead of little more than half of the pairs, since the rest share a row.
+test "a few items on a long grid keep their order along it, and most of their order across it" {
+  (count, columns, rows) = each((8, 40, 4), (20, 200, 2), (50, 300, 3))
+  grid = Grid.rectangle(each(Shape.all), columns, rows)
+  var rng = random.new(1), along = 0, across = 0
+  for _ in 0..10 {
+    lead = leads(items_of(edit rng, :even, count), grid)
+    (along, across) = (along + lead.0, across + lead.1)
+  }
+
+  pairs = 10 * count * (count - 1) / 2
+  expect along >= pairs * 95 / 100 and across >= pairs * 40 / 100
 }
