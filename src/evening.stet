@@ -31,6 +31,13 @@ const max_elongation = 2.0
 const least_breadth = 0.7
 const longest_kept_line = 4
 
+// A long grid's depth is how many evenly spread spots fit across it. Untangling only heeds both
+// axes if that's `least_depth` or more. Under `thin_depth`, a few spots gain little by trading
+// sides.
+const least_depth = 3.0
+const thin_depth = 1.5
+const handful = 5.0
+
 // How far smoothing may move a place, as a part of the distance between spots. On a full grid it
 // stays inside its cell. The spots of a grid with spare cells are rougher, and need more.
 const reach_from_center = 0.49
@@ -52,10 +59,53 @@ pub fn even_out(places: [Place], centers: [Place], rectangle: Point? = none) -> 
   ranked = room.stretch(ranks(places))
   stretched = room.stretch(pull_in_outliers(places))
   guides = List.filled_by(places.size, i => ranked[i].mix(stretched[i], 0.5))
-  untangle(edit spots, guides, room)
+  untangle_both_axes(edit spots, guides, centers)
 
   reach = if is_full { reach_from_center } else { reach_from_spot }
   smooth(ranked, spots, reach * spacing(places.size, centers.size))
+}
+
+// On a long grid with few spots, the gaps along it dwarf those across it. Untangling would just
+// sort the spots along the grid, and leave each place on whichever side its spot happened to be.
+// So such a grid is shortened while it runs.
+fn untangle_both_axes(edit spots: List<Place>, guides: [Place], centers: [Place]) {
+  is_wide = breadth(centers, axes[0]) >= breadth(centers, axes[1])
+  (along, across) = if is_wide { (axes[0], axes[1]) } else { (axes[1], axes[0]) }
+  elongation = breadth(centers, along) / breadth_of_cells(centers, across)
+  depth = 2.0 * breadth_of_cells(centers, across) / spacing(spots.size, centers.size)
+  if elongation <= max_elongation or depth >= least_depth {
+    untangle(edit spots, guides, Bounds.of(centers))
+    return
+  }
+
+  factor = max(1.0 / elongation, (depth / least_depth).powi(2))
+  spots = widened(spots, along, factor)
+  untangle(edit spots, widened(guides, along, factor), Bounds.of(widened(centers, along, factor)))
+  spots = widened(spots, along, 1.0 / factor)
+
+  // On a full grid, the spots have to stay on the centers.
+  if spots.size == centers.size { return }
+
+  // Shortening gave up some of the order along the grid, so this puts it back.
+  reorder(edit spots, guides, along)
+
+  // Across a thin grid, a handful of spots follow their guides, and more of them only lean that
+  // way.
+  if depth < thin_depth {
+    pull = min(1.0, handful / F64(spots.size))
+    reorder(edit spots, List.filled_by(spots.size, i => spots[i].mix(guides[i], pull)), across)
+  }
+}
+
+// Deals out the spots' coordinates on one axis again, in the guides' order.
+fn reorder(edit spots: List<Place>, guides: [Place], axis: Place) {
+  stops = spots.map(spot => spot.dot(axis)).sorted_by(stop => stop)
+  line_up(edit spots, guided_order(guides, spots, axis), axis, stops)
+}
+
+// Returns the indexes in the guides' order along an axis, or where those tie, in the spots'.
+fn guided_order(guides: [Place], spots: [Place], axis: Place) -> List<Int> {
+  ranking(spots.map(spot => spot.dot(axis))).sorted_by(i => guides[i].dot(axis))
 }
 
 // How far apart evenly spread spots are.
@@ -115,9 +165,7 @@ fn spread(edit spots: List<Place>, centers: [Place], rectangle: Point?) {
   // A sum of floats depends on their order, and a layout mustn't depend on the order of the cells.
   along = long_axis(centers.sorted_by(center => (center.y, center.x)))
   across = vec2(-along.y, along.x)
-
-  // A cell has a breadth of its own, even where the centers are all in one row.
-  elongation = breadth(centers, along) / max(breadth(centers, across), F64(cell_width) / 2.0)
+  elongation = breadth(centers, along) / breadth_of_cells(centers, across)
   keeps_line = is_line(spots, centers, across)
     and not fits_two_lines(spots.size, centers, rectangle, across)
     and spots.all(spot => spots.count(other => other == spot) == 1)
@@ -189,6 +237,11 @@ fn fits_two_lines(spot_count: Size, centers: [Place], rectangle: Point?, across:
 fn breadth(places: [Place], direction: Place) -> F64 {
   halves = shares(places, direction, 2)
   halves[1] - halves[0]
+}
+
+// A cell has a breadth of its own, even where the centers are all in one row.
+fn breadth_of_cells(centers: [Place], direction: Place) -> F64 {
+  max(breadth(centers, direction), F64(cell_width) / 2.0)
 }
 
 // Returns the direction in which the places are spread the most.
