@@ -98,3 +98,15 @@ test "a few items on a long grid keep their order along it, and most of their or
   pairs = 10 * count * (count - 1) / 2
   expect along >= pairs * 95 / 100 and across >= pairs * 40 / 100
 }
+
+// Filling the corners that a sloping scatter leaves empty takes its items against the slope.
+test "a few sloping items aren't turned over on a grid that's only a little long" {
+  (count, columns, rows) = each((4, 10, 5), (5, 3, 2), (8, 20, 10))
+  grid = Grid.rectangle(each(Shape.all), columns, rows)
+  var rng = random.new(1), turned_over = 0
+  for _ in 0..50 {
+    turned_over += Int(is_turned_over(items_of(edit rng, :sloping, count), grid))
+  }
+
+  expect turned_over <= 1
+}
