@@ -19,6 +19,7 @@
 12. After a move, the outlines, both reports and the cost are true of the cells that I'm given.
 13. A move that can't be made fails with a problem that says why, and never panics.
 14. Shifting a grid and its pins shifts the layout and changes nothing else, so long as hexagons keep their stagger.
+15. Evening out almost never turns a scatter over, however long and roomy its rectangle is. README.md gives the limits that remain.
 
 Rules 8 and 9 have five settled limits:
 - At evenness 0, the targets win beside an outlier that's far off on just one axis, so close pairs may turn.

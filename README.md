@@ -126,6 +126,14 @@ The more a scatter has to be bent to fill its grid, the more pairs land far apar
 - Pins and swaps can turn more pairs, and in a scatter of a few dozen items each pair counts for over 1%.
 - With an outlier that's far off on just one axis, keep the evenness at 0.5 or more. At 0 the scatter is only stretched, so the outlier squashes the rest into a line. About 10% to 20% of their pairs are then turned, and 15% to 30% are far.
 
+## Keeping a scatter upright
+A layout is *turned over* if, before any swap, on either axis, more pairs have their cells' centers in the opposite order from their positions than in the same order. On a rectangle that's rare, however long and roomy it is. The tests allow 2% of draws. Of 50,000 even scatters of 2 to 40 items, on rectangles of every shape from 2 by 2 to 400 by 2, none was turned over. These limits remain, and all come from the stagger of hexagons:
+
+- A single row of `:hex_columns`, or a single column of `:hex_rows`, only has its stagger for a second axis. On that axis a few items are often turned over.
+- A handful of clustered items that nearly fill eight hexagons or fewer were turned over in up to 9% of draws. So were three items with tied positions on 300 by 5 `:hex_columns`, in 13%.
+
+Pins can turn a layout over too. And to stay upright, a few items that slope across a long grid may leave its other two corners empty.
+
 ## Items in a line
 A rectangle has *room* for a level line if the number of items times its height is at least four times its width. Go by its extent, less any blank margin. Then, at evenness 1, five or more items in a level line reach its top and bottom thirds before any swap, if none is pinned. Part of a cell is enough. Upright lines go likewise, and items that all coincide count as both.
 
@@ -162,10 +170,10 @@ A move goes by the items, grid, neighbors and options that you pass it. Nothing 
 The proofs' definitions of centers, distances and cells are in src/geometry.stet, and those of pieces are at the top of src/pieces.stet. The code is proved to agree with them.
 
 **Only tested:**
-- That directions are kept, and that items are spread over the whole grid. *Nothing is proved about where the evened positions are,* or how ties are broken. So at the default evenness, no proof says that an item's cell follows its position, and REVIEWS.md has cases in which it doesn't.
+- That directions are kept, and that items are spread over the whole grid. *Nothing is proved about where the evened positions are,* or how ties are broken. So at the default evenness, no proof says that an item's cell follows its position.
 - That an outline has a clockwise ring for each piece, and no needless points.
 - How few strays are left, and how few items move to bring the others in.
-- That a line reaches the outer thirds of a rectangle that has room.
+- That a scatter is seldom turned over, and that a line reaches the outer thirds of a rectangle that has room.
 - That shifting a grid only shifts the layout.
 - That groups never change the cells before the swaps, or any cell at a stray cost of 0.
 - That moving an item back, or to its own cell, gives the very same layout.

@@ -9,7 +9,7 @@ import vectors { vec2 }
 import ./bounds { Bounds, Place }
 import ./shapes { Point, cell_width }
 import ./smoothing { smooth }
-import ./untangling { snap, untangle }
+import ./untangling { is_turned_over, snap, untangle }
 
 const axes: List<Place> = [vec2(1.0, 0.0), vec2(0.0, 1.0)]
 
@@ -43,6 +43,9 @@ const handful = 5.0
 const reach_from_center = 0.49
 const reach_from_spot = 0.75
 
+// It takes a matching to check whether a scatter is turned over, and a large one hardly ever is.
+const most_checked = 256
+
 // The places can be on any scale. The centers and the result are in a Point's units, and so is the
 // size of the rectangle that the cells fill, if they do.
 pub fn even_out(places: [Place], centers: [Place], rectangle: Point? = none) -> List<Place> {
@@ -62,7 +65,29 @@ pub fn even_out(places: [Place], centers: [Place], rectangle: Point? = none) -> 
   untangle_both_axes(edit spots, guides, centers)
 
   reach = if is_full { reach_from_center } else { reach_from_spot }
-  smooth(ranked, spots, reach * spacing(places.size, centers.size))
+  smoothed = smooth(ranked, spots, reach * spacing(places.size, centers.size))
+  if rectangle is none { smoothed } else { keep_upright(smoothed, ranked, centers) }
+}
+
+// If the spots would turn the scatter over, moves them toward evenly spaced ones that keep its
+// order on both axes. Those may leave corners empty, so half the way is tried first. The grid has
+// to be a rectangle, or they could lie in its gaps.
+fn keep_upright(spots: [Place], guides: [Place], centers: [Place]) -> List<Place> {
+  claim result.size == spots.size
+
+  if spots.size > most_checked or not is_turned_over(spots, guides, centers) { return spots }
+  var ordered = copy spots
+  for axis in axes {
+    order = guided_order(guides, spots, axis)
+    line_up(edit ordered, order, axis, shares(centers, axis, spots.size))
+  }
+
+  for part in [0.5, 1.0] {
+    moved = List.filled_by(spots.size, i => spots[i].mix(ordered[i], part))
+    if not is_turned_over(moved, guides, centers) { return moved }
+  }
+
+  spots
 }
 
 // On a long grid with few spots, the gaps along it dwarf those across it. Untangling would just
@@ -89,8 +114,7 @@ fn untangle_both_axes(edit spots: List<Place>, guides: [Place], centers: [Place]
   // Shortening gave up some of the order along the grid, so this puts it back.
   reorder(edit spots, guides, along)
 
-  // Across a thin grid, a handful of spots follow their guides, and more of them only lean that
-  // way.
+  // Across a thin grid, a handful of spots follow their guides, and more only lean that way.
   if depth < thin_depth {
     pull = min(1.0, handful / F64(spots.size))
     reorder(edit spots, List.filled_by(spots.size, i => spots[i].mix(guides[i], pull)), across)
