@@ -80,6 +80,10 @@ pub spec fn crossing(from: Point, to: Point, point: Point) -> Int {
   if to.y <= point.y < from.y and lean < 0 { -1 } else { 0 }
 }
 
+pub proof fn touching_is_mutual(shape: Shape, a: Cell, b: Cell) {
+  claim are_touching(shape, a, b) == are_touching(shape, b, a)
+}
+
 pub proof fn a_cell_covers_its_center(shape: Shape, cell: Cell) {
   claim covers(shape, cell, center_of(shape, cell))
 }

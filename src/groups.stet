@@ -150,6 +150,13 @@ fn trade_in(edit pieces: Map<Text, Pieces>, group: Text?, a: Cell, b: Cell) -> I
   own.stray_count() - before
 }
 
+// Makes `least_rise` more exact for one group, until its pieces change.
+pub fn Groups.find_cuts(edit self, group: Text?) {
+  claim identical(@items, old @items), @shape == old @shape, @cells == old @cells
+
+  if group is some(name) { @pieces[name].find_cuts() }
+}
+
 // Returns a lower bound on what `trade` would return, far more quickly.
 pub fn Groups.least_rise(self, a: Cell, b: Cell, first: Text?, second: Text?) -> Int {
   proved require @are_only(a, b, first, second)

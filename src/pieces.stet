@@ -1,7 +1,8 @@
 // Divides a region into pieces. A region is the cells of one group, in the order of their items.
 part proofs/pieces
 
-import ./geometry { are_touching }
+import ./cuts { Cuts, a_branch_hangs_by_its_cut }
+import ./geometry { are_touching, touching_is_mutual }
 import ./placements { are_distinct }
 import ./shapes { Cell, Shape, sides_lead_to_touching_cells }
 
@@ -53,6 +54,10 @@ pub spec fn outside_count(shape: Shape, region: [Cell]) -> Int {
 // A piece is known by one of its cells.
 type Piece { start: Cell, size: Size }
 
+// What would be left of a piece if one cell were gone. If that cuts a branch off, the piece leaves
+// two.
+type Remnant { piece: Piece, is_branch: Bool, size: Int }
+
 pub type Pieces {
   pub readonly shape: Shape,
   pub readonly region: List<Cell>,
@@ -60,11 +65,16 @@ pub type Pieces {
   main: Piece,
   // The size of the largest other piece.
   runner_up: Size,
+  // The main piece's cuts, which are empty unless they've been asked for since it last changed.
+  cuts: Cuts,
 }
   claim are_distinct(@region)
   claim every cell: Cell { @piece_of.has(cell) == @region.has(cell) }
   claim are_true_pieces(@shape, @region, @piece_of)
   claim is_first_largest(@region, @piece_of, @main, @runner_up)
+  claim @cuts.shape == @shape
+  claim @cuts.cells.size == 0
+    or every cell: Cell { @cuts.cells.has(cell) == (@piece_of.get(cell) == @main) }
 
 pub fn Pieces.of(shape: Shape, region: [Cell]) -> Pieces {
   proved require not region.is_empty(), are_distinct(region)
@@ -105,7 +115,7 @@ pub fn Pieces.of(shape: Shape, region: [Cell]) -> Pieces {
     if piece.size > main.size { main = piece }
   }
 
-  Pieces { shape, region, piece_of, main, runner_up }
+  Pieces { shape, region, piece_of, main, runner_up, cuts: Cuts.empty(shape) }
 }
 
 // Returns the cells that are joined to the start, and takes them out of `unreached`.
@@ -218,8 +228,15 @@ pub fn Pieces.trade(edit self, a: Cell, b: Cell) {
   }
 }
 
-// Returns a lower bound on how much that trade would raise the number of strays. It only looks
-// around the two cells, so it supposes that no piece is cut in two.
+// Lets `least_rise` see where a trade would cut the main piece in two, until the pieces change.
+pub fn Pieces.find_cuts(edit self) {
+  claim @shape == old @shape, @region == old @region
+
+  @cuts = Cuts.of(@shape, @region.filter(cell => @piece_of.get(cell) == @main))
+}
+
+// Returns a lower bound on how much a trade would raise the number of strays. It only looks around
+// the two cells, so it supposes that no piece is cut in two, except at a cut that's been found.
 pub fn Pieces.least_rise(self, a: Cell, b: Cell) -> Int {
   claim result <= outside_count(@shape, after_trade(@region, a, b)) - outside_count(@shape, @region)
 
@@ -230,34 +247,57 @@ pub fn Pieces.least_rise(self, a: Cell, b: Cell) -> Int {
   }
 
   (from, to) = if @piece_of.has(a) { (a, b) } else { (b, a) }
-  left = @piece_of[from]
-  around = @pieces_around(to, from)
-  joined = around.sum(piece => piece.size) + Int(not around.has(left))
-  untouched = if left == @main { max(@main.size - 1, @runner_up) } else { @main.size }
+  around = @remnants_around(to, from)
+  joined = around.sum(remnant => remnant.size) + 1
+  untouched = @largest_remnant(from)
   proof no_piece_outgrows(self, from, to, around, max(joined, untouched))
   @main.size - max(joined, untouched)
 }
 
-// Returns each piece that touches the cell, other than by the one that's being left.
-fn Pieces.pieces_around(self, cell: Cell, leaving: Cell) -> List<Piece> {
-  claim are_around(self, cell, leaving, result)
+// Returns the remnant that a cell would be in if another were gone.
+fn Pieces.remnant_at(self, cell: Cell, gone: Cell) -> Remnant? {
+  if cell == gone { return none }
+  piece = try @piece_of.get(cell)
+  if @piece_of.get(gone) != piece { return Remnant { piece, is_branch: false, size: piece.size } }
+  (is_branch, hanging) = (@cuts.hangs_by(cell, gone), @cuts.branch_size(gone))
+  Remnant { piece, is_branch, size: if is_branch { hanging } else { piece.size - 1 - hanging } }
+}
 
-  var around = List<Piece>()
+// Returns a size that no remnant is over.
+fn Pieces.largest_remnant(self, gone: Cell) -> Int {
+  claim every cell: Cell {
+    if @remnant_at(cell, gone) is some(remnant) { remnant.size <= result }
+  }
+
+  proof a_branch_is_in_its_piece(self, gone)
+  if @piece_of.get(gone) != @main { return @main.size }
+  hanging = @cuts.branch_size(gone)
+  max(max(hanging, @main.size - 1 - hanging), @runner_up)
+}
+
+// Returns each remnant that would touch the cell.
+fn Pieces.remnants_around(self, cell: Cell, gone: Cell) -> List<Remnant> {
+  claim are_around(self, cell, gone, result)
+
+  var around = List<Remnant>()
   for side in 0..@shape.side_count() {
+    invariant are_remnants(self, gone, around)
     invariant every done in 0..side {
-      if @shape.across(cell, done) is some(other)
-          and other != leaving
-          and @piece_of.get(other) is some(piece) {
-        around.has(piece)
+      if @shape.across(cell, done) is some(other) and @remnant_at(other, gone) is some(remnant) {
+        around.has(remnant)
       }
     }
 
     next = @shape.across(cell, side) else continue
-    if next != leaving and @piece_of.get(next) is some(piece) { around.push_unique(piece) }
+    remnant = @remnant_at(next, gone) else continue
+    proof a_remnant_has_its_size(self, next, gone)
+    around.push_unique(remnant)
   }
 
-  prove every other, piece in @piece_of {
-    if other != leaving and are_touching(@shape, cell, other) { around.has(piece) }
+  prove every other in @region {
+    if are_touching(@shape, cell, other) and @remnant_at(other, gone) is some(remnant) {
+      around.has(remnant)
+    }
   } by {
     sides_lead_to_touching_cells(@shape, cell, other)
   }

@@ -373,6 +373,10 @@ fn Board.try_swap(
     rise = @rise_without_strays(costs, mover, to)
     if rise + i128(costs.stray_cost) * @groups.trade(from, to, first, second) >= 0 {
       _ = @groups.trade(from, to, first, second)
+
+      // The bound missed a cut, which would cost every other stray the same search.
+      @groups.find_cuts(first)
+      @groups.find_cuts(second)
       return false
     }
   }

@@ -59,16 +59,21 @@ spec fn touches_none(shape: Shape, cell: Cell, others: Set<Cell>) -> Bool {
   every other in others { not are_touching(shape, cell, other) }
 }
 
-spec fn are_around(pieces: Pieces, cell: Cell, leaving: Cell, around: [Piece]) -> Bool {
-  around.all_distinct(piece => piece)
-    and (every piece in around { pieces.piece_of.get(piece.start) == piece })
-    and every other, piece in pieces.piece_of {
-      if other != leaving and are_touching(pieces.shape, cell, other) { around.has(piece) }
-    }
+spec fn count_in(pieces: Pieces, gone: Cell, remnant: Remnant) -> Int {
+  pieces.region.count(cell => pieces.remnant_at(cell, gone) == remnant)
 }
 
-proof fn touching_is_mutual(shape: Shape, a: Cell, b: Cell) {
-  claim are_touching(shape, a, b) == are_touching(shape, b, a)
+spec fn are_remnants(pieces: Pieces, gone: Cell, remnants: [Remnant]) -> Bool {
+  remnants.all_distinct(remnant => remnant)
+    and every remnant in remnants { remnant.size == count_in(pieces, gone, remnant) }
+}
+
+spec fn are_around(pieces: Pieces, cell: Cell, gone: Cell, around: [Remnant]) -> Bool {
+  are_remnants(pieces, gone, around) and every other in pieces.region {
+    if are_touching(pieces.shape, cell, other) and pieces.remnant_at(other, gone) is some(remnant) {
+      around.has(remnant)
+    }
+  }
 }
 
 proof fn a_walk_joins(shape: Shape, region: [Cell], walk: Walk, from: Cell, to: Cell) {
@@ -401,26 +406,83 @@ proof fn the_same_cells_have_the_same_pieces(
   }
 }
 
-spec fn is_in_any(pieces: Pieces, some_of: [Piece], cell: Cell) -> Bool {
-  pieces.piece_of.get(cell) is some(piece) and some_of.has(piece)
+proof fn a_branch_is_in_its_piece(pieces: Pieces, gone: Cell) {
+  spec branch = pieces.cuts.branch_of(gone)
+  claim are_distinct(branch)
+  claim every a in branch {
+    a != gone and pieces.piece_of.get(a) == pieces.main and pieces.piece_of.get(gone) == pieces.main
+  }
+
+  claim branch.size == 0 or pieces.piece_of.get(gone) == pieces.main
+
+  a_branch_hangs_by_its_cut(pieces.cuts, gone)
 }
 
-proof fn sizes_add_up(pieces: Pieces, some_of: [Piece]) {
-  require some_of.all_distinct(piece => piece)
-  require every piece in some_of { pieces.piece_of.get(piece.start) == piece }
+proof fn touching_cells_share_a_remnant(pieces: Pieces, a: Cell, b: Cell, gone: Cell) {
+  claim if pieces.region.has(a)
+      and pieces.region.has(b)
+      and a != gone
+      and b != gone
+      and are_touching(pieces.shape, a, b) {
+    pieces.remnant_at(a, gone) == pieces.remnant_at(b, gone)
+  }
+
+  touching_is_mutual(pieces.shape, a, b)
+  touching_cells_share_a_piece(pieces.shape, pieces.region, pieces.piece_of, a, b)
+  a_branch_hangs_by_its_cut(pieces.cuts, gone)
+}
+
+proof fn a_remnant_has_its_size(pieces: Pieces, cell: Cell, gone: Cell) {
+  claim if pieces.remnant_at(cell, gone) is some(remnant) {
+    remnant.size == count_in(pieces, gone, remnant)
+  }
+
+  if pieces.remnant_at(cell, gone) is some(remnant) {
+    spec (region, branch) = (pieces.region, pieces.cuts.branch_of(gone))
+    a_branch_is_in_its_piece(pieces, gone)
+    prove remnant.piece.size == region.count(other => pieces.piece_of.get(other) == remnant.piece)
+    each_cell_counts_once(region, branch)
+    if pieces.piece_of.get(gone) != remnant.piece {
+      prove every other in region {
+        (pieces.remnant_at(other, gone) == remnant) == (pieces.piece_of.get(other) == remnant.piece)
+      }
+    } else if remnant.is_branch {
+      prove every other in region {
+        (pieces.remnant_at(other, gone) == remnant) == branch.has(other)
+      }
+    } else {
+      // The piece is made up of this remnant, the branch and the cell that's gone.
+      spec lost = branch + [gone]
+      each_cell_counts_once(region, lost)
+      counts_add(
+        region,
+        other => pieces.piece_of.get(other) == remnant.piece,
+        other => pieces.remnant_at(other, gone) == remnant,
+        other => lost.has(other),
+      )
+    }
+  }
+}
+
+spec fn is_in_any(pieces: Pieces, gone: Cell, some_of: [Remnant], cell: Cell) -> Bool {
+  pieces.remnant_at(cell, gone) is some(remnant) and some_of.has(remnant)
+}
+
+proof fn sizes_add_up(pieces: Pieces, gone: Cell, some_of: [Remnant]) {
+  require are_remnants(pieces, gone, some_of)
   decreases some_of.size
-  claim pieces.region.count(cell => is_in_any(pieces, some_of, cell))
-    == some_of.sum(piece => piece.size)
+  claim pieces.region.count(cell => is_in_any(pieces, gone, some_of, cell))
+    == some_of.sum(remnant => remnant.size)
 
   if some_of.last() is some(last) {
     spec rest = some_of[..some_of.size - 1]
-    sizes_add_up(pieces, rest)
+    sizes_add_up(pieces, gone, rest)
 
     counts_add(
       pieces.region,
-      cell => is_in_any(pieces, some_of, cell),
-      cell => are_joined(pieces.shape, pieces.region, last.start, cell),
-      cell => is_in_any(pieces, rest, cell),
+      cell => is_in_any(pieces, gone, some_of, cell),
+      cell => pieces.remnant_at(cell, gone) == last,
+      cell => is_in_any(pieces, gone, rest, cell),
     )
   }
 }
@@ -437,30 +499,25 @@ proof fn a_closed_part_bounds_a_piece(
   a_walk_stays_inside(shape, region, from, is_inside)
 }
 
-// After one cell moves, a piece is within that cell and the pieces around it, or else is within a
-// piece that was there before.
-proof fn no_piece_outgrows(pieces: Pieces, from: Cell, to: Cell, around: [Piece], most: Int) {
+// After one cell moves, a piece is within that cell and the remnants around it, or else is within
+// another remnant.
+proof fn no_piece_outgrows(pieces: Pieces, from: Cell, to: Cell, around: [Remnant], most: Int) {
   require pieces.region.has(from), not pieces.region.has(to), are_around(pieces, to, from, around)
-
-  spec left = pieces.piece_of[from]
-
-  require most >= around.sum(piece => piece.size) + Int(not around.has(left))
-  require most
-    >= if left == pieces.main {
-      max(pieces.main.size - 1, pieces.runner_up)
-    } else {
-      pieces.main.size
-    }
+  require most >= 0, most >= around.sum(remnant => remnant.size) + 1
+  require every cell: Cell {
+    if pieces.remnant_at(cell, from) is some(remnant) { remnant.size <= most }
+  }
 
   spec after = after_trade(pieces.region, from, to)
   claim outside_count(pieces.shape, after) >= pieces.region.size - most
 
   spec at = pieces.region.find(from) else 0
+  prove after == pieces.region.with_item_at(at, to)
   prove every cell in after { piece_size(pieces.shape, after, cell) <= most } by {
-    if cell == to or is_in_any(pieces, around, cell) {
-      the_joined_piece_is_bounded(pieces, at, to, around, cell)
-    } else {
-      another_piece_only_shrinks(pieces, at, to, around, cell, pieces.piece_of[cell])
+    if cell == to or is_in_any(pieces, from, around, cell) {
+      the_joined_piece_is_bounded(pieces, at, from, to, around, cell)
+    } else if pieces.remnant_at(cell, from) is some(own) {
+      another_piece_is_in_its_remnant(pieces, at, from, to, around, cell, own)
     }
   }
 
@@ -470,64 +527,69 @@ proof fn no_piece_outgrows(pieces: Pieces, from: Cell, to: Cell, around: [Piece]
 proof fn the_joined_piece_is_bounded(
   pieces: Pieces,
   at: Int,
+  from: Cell,
   to: Cell,
-  around: [Piece],
+  around: [Remnant],
   start: Cell,
 ) {
-  require 0 <= at < pieces.region.size, not pieces.region.has(to)
-  require are_around(pieces, to, pieces.region[at], around)
-  require start == to or is_in_any(pieces, around, start)
+  require 0 <= at < pieces.region.size, pieces.region[at] == from, not pieces.region.has(to)
+  require are_around(pieces, to, from, around)
+  require start == to or is_in_any(pieces, from, around, start)
 
   spec after = pieces.region.with_item_at(at, to)
-  claim piece_size(pieces.shape, after, start)
-    <= around.sum(piece => piece.size) + Int(not is_in_any(pieces, around, pieces.region[at]))
+  claim piece_size(pieces.shape, after, start) <= around.sum(remnant => remnant.size) + 1
 
   prove every a in after {
     every b in after {
-      if (a == to or is_in_any(pieces, around, a)) and are_touching(pieces.shape, a, b) {
-        b == to or is_in_any(pieces, around, b)
+      if (a == to or is_in_any(pieces, from, around, a)) and are_touching(pieces.shape, a, b) {
+        b == to or is_in_any(pieces, from, around, b)
       }
     }
   } by {
-    touching_cells_share_a_piece(pieces.shape, pieces.region, pieces.piece_of, a, b)
+    touching_cells_share_a_remnant(pieces, a, b, from)
   }
 
   a_closed_part_bounds_a_piece(
     pieces.shape,
     after,
     start,
-    cell => cell == to or is_in_any(pieces, around, cell),
+    cell => cell == to or is_in_any(pieces, from, around, cell),
   )
-  sizes_add_up(pieces, around)
+  sizes_add_up(pieces, from, around)
 }
 
-proof fn another_piece_only_shrinks(
+proof fn another_piece_is_in_its_remnant(
   pieces: Pieces,
   at: Int,
+  from: Cell,
   to: Cell,
-  around: [Piece],
+  around: [Remnant],
   start: Cell,
-  own: Piece,
+  own: Remnant,
 ) {
-  require 0 <= at < pieces.region.size, not pieces.region.has(to)
-  require are_around(pieces, to, pieces.region[at], around)
-  require pieces.piece_of.get(start) == own, not around.has(own)
+  require 0 <= at < pieces.region.size, pieces.region[at] == from, not pieces.region.has(to)
+  require are_around(pieces, to, from, around)
+  require pieces.remnant_at(start, from) == own, not around.has(own)
 
   spec after = pieces.region.with_item_at(at, to)
-  claim piece_size(pieces.shape, after, start)
-    <= own.size - Int(pieces.piece_of.get(pieces.region[at]) == own)
+  claim piece_size(pieces.shape, after, start) <= own.size
 
   prove every a in after {
     every b in after {
-      if pieces.piece_of.get(a) == own and are_touching(pieces.shape, a, b) {
-        pieces.piece_of.get(b) == own
+      if pieces.remnant_at(a, from) == own and are_touching(pieces.shape, a, b) {
+        pieces.remnant_at(b, from) == own
       }
     }
   } by {
     touching_is_mutual(pieces.shape, a, b)
-    touching_cells_share_a_piece(pieces.shape, pieces.region, pieces.piece_of, a, b)
+    touching_cells_share_a_remnant(pieces, a, b, from)
   }
 
-  a_closed_part_bounds_a_piece(pieces.shape, after, start, cell => pieces.piece_of.get(cell) == own)
-  prove own.size == piece_size(pieces.shape, pieces.region, start)
+  a_closed_part_bounds_a_piece(
+    pieces.shape,
+    after,
+    start,
+    cell => pieces.remnant_at(cell, from) == own,
+  )
+  a_remnant_has_its_size(pieces, start, from)
 }
