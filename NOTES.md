@@ -1,7 +1,6 @@
 # Notes
 
 ## Open questions
-- **May a move by hand override a pin?** It may not here. The ticket moves any item to any allowed cell and doesn't mention pins, but rule 3 always holds. So a move fails if it would take a pinned item out of its cell, whether that's the item that I named or the one in its way.
 - **Does the rule on room for a line hold beside pinned items?** Here it's for lines in which no item is pinned. A pin never shifts another item's target, so if some are pinned, those may be the very ones that were aimed at the top or the bottom.
 
 ## Rules that must always hold
@@ -21,12 +20,13 @@
 14. Shifting a grid and its pins shifts the layout and changes nothing else, so long as hexagons keep their stagger.
 15. Evening out almost never turns a scatter over, however long and roomy its rectangle is. README.md gives the limits that remain.
 
-Rules 8 and 9 have five settled limits:
+Rules 8 and 9 have these settled limits:
 - At evenness 0, the targets win beside an outlier that's far off on just one axis, so close pairs may turn.
 - Items that lie exactly on a line or a curve may turn.
-- Far-apart islands and thin arms of a grid may have bare patches.
+- Far-apart islands and thin arms of a grid may have bare patches, and a far island may turn close pairs on the rest of it.
+- A skewed scatter may have a fifth of its close pairs far apart.
 - Three clusters are allowed 4% of their close pairs far apart.
-- Up to four items may stay in a line.
+- Up to four items may stay in a line, and so may more if the grid has no room for it.
 
 ## Other rules
 - Each axis is stretched separately, so the scatter's proportions give way to the grid's. If all the items have the same x, or the same y, they start from the middle of that axis.

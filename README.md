@@ -54,7 +54,7 @@ Choose a grid with few spare cells, since items that are spread over a roomy one
 ## What you get
 A `Layout` has each item's `cells`, the `outlines` of the groups, the `lost_neighbors`, the `strays` and the `cost`, as well as the `targets`, `cells_before_swaps` and `cost_before_swaps`. An outline is a list of rings of points, clockwise around each piece and counterclockwise around each hole, ready for an SVG path. To draw the rest, use `shape.center(cell)`, `shape.corners(cell)` and `grid.extent()`.
 
-On one core, bench/main.stet fills a sheet of 2,500 items in about 0.5 s and one of 10,000 in 2 to 6 s. With a lower evenness, or if nearly all the positions coincide, those become about 1 s and 25 s. At evenness 0, 10,000 items can take 40 s beside a far outlier, and a minute or more on a grid with four cells for each. Memory grows in step with the items, cells and pairs.
+On one core, bench/main.stet fills a sheet of 2,500 items in about 0.5 s and one of 10,000 in 2 to 6 s. With a lower evenness, or if nearly all the positions coincide, those become about 1 s and 25 s. Evenness 0 can be slower still: 10,000 uniform items take 20 to 35 s, or 35 to 60 s if they're sorted by position. They can take 40 s beside a far outlier, and a minute or more on a grid with four cells for each. Memory grows in step with the items, cells and pairs.
 
 ## Keeping groups in one piece
 A group's *pieces* are its cells, joined wherever two of them touch. Its *main piece* has the most items, or in a tie, the lowest item index. A *stray* is an item outside its group's main piece, pinned or not. An item with no group is never a stray, and joins nothing. `layout.strays` lists their indexes in rising order, at any price, and a group with none has exactly one clockwise ring.
@@ -71,7 +71,16 @@ A group's *pieces* are its cells, joined wherever two of them touch. Its *main p
 
 **One piece isn't guaranteed,** at any price. Pins or gaps in the grid can keep a group apart, and swaps are made one at a time, so a stray stays if no single swap pays. That's no failure, so look at `strays`.
 
-On those sheets the price adds about a second at most. It's slower if large groups are mixed all through each other: 10,000 items in two random groups took 1 to 1.5 minutes.
+**The table is only for fringes. A whole block can stay astray** if it's more than about seven cells from its main piece. Three equal stripes of groups A, B and A, filling 30 by 30 squares, keep all 300 strays at 100,000,000, and none at 300,000,000. Two groups in opposite quarters of 10,000 items keep 700 to 1,500.
+
+On the table's sheets the price adds a second or two at most. It's slower if thousands of items are astray. These times are for 10,000 items, at 100,000,000:
+
+| Groups | Time |
+|-|-:|
+| Two, mixed all through each other | 10 to 15 s |
+| Two, in opposite quarters | 10 s for a lattice, and 30 to 50 s for random positions |
+| Two, in a checkerboard of 8 to 12 blocks | 1 to 1.5 minutes |
+| One, on a grid with four cells for each item | 1 to 2 minutes |
 
 ## Moving a tile by hand
 `move_item` takes a layout, the items, grid, neighbors and options that it was made from, an item's index and a cell. To go on from the example at the top, this puts Italy under Ireland:
@@ -97,7 +106,7 @@ These allowances are for the cells before any swap, at any evenness and on any s
 
 | Scatter | Allow turned | Allow far | Sheets over | Most turned | Most far |
 |-|-:|-:|-:|-:|-:|
-| No clusters | 5% | 2% | 0 | 2.7% | 1.1% |
+| Uniform | 5% | 2% | 0 | 2.7% | 1.1% |
 | A compact cluster in each quarter | 5% | 2% | 4 | 5.5% | 2.2% |
 | Three compact clusters in a triangle | 5% | 4% | 1 | 5.3% | 3.7% |
 | Up to eight compact clusters, anywhere | 10% | 15% | 0 | 5.0% | 8.3% |
@@ -106,7 +115,12 @@ The more a scatter has to be bent to fill its grid, the more pairs land far apar
 
 | Scatter | Grid | Turned | Far |
 |-|-|-:|-:|
-| No clusters | 20 by 20 squares | 0.1% | 0.1% |
+| Uniform | 20 by 20 squares | 0.1% | 0.1% |
+| | 22 by 22 squares, and the cell (100, 10) | 2% | 0.5% |
+| | 22 by 22 squares, and the cell (1000, 10) | 13% | 6% |
+| Log-normal on both axes, with sigma 0.5 | 20 by 20 squares | 0.3% | 4% |
+| The same, with sigma 1 | 20 by 20 squares | 0.4% | 8% |
+| The same, with sigma 2 | 20 by 20 squares | 1% | 20% |
 | Four compact clusters | 20 by 20 squares | 0.5% | 0.6% |
 | | 20 by 20 hexagons | 1% | 0.3% |
 | | 22 by 22 squares | 2% | 0.4% |
@@ -119,10 +133,11 @@ The more a scatter has to be bent to fill its grid, the more pairs land far apar
 | A straight line | 20 by 20 squares | 0% | 64% |
 | A diagonal line | 22 by 22 squares | 13% | 72% |
 
+- Skewed scatters aren't covered by the allowances, even with no clusters. Log-normal ones with sigma 2 had 16% to 24% of their pairs far, at any evenness.
 - Clusters that lie along a line or a curve are stretched into strips. On hexagons, with spare cells or on a large sheet, 5% to 10% of their pairs can be turned.
 - Items that lie exactly on a line or a curve can only fill a grid by moving sideways, so their close pairs end up near a right angle, and many go just past it. At evenness 0, only 3% of the circle's are turned.
-- The evening looks at the grid as a whole, so far-apart islands and thin arms may have bare patches.
-- Up to four items may stay in a line on a roomy grid.
+- The evening looks at the grid as a whole, so far-apart islands and thin arms may have bare patches. A far island also turns pairs on the rest of the grid, even if it's a single cell, as the table shows.
+- Up to four items may stay in a line on a roomy grid, and so may more if it has no room for their line (see below).
 - Pins and swaps can turn more pairs, and in a scatter of a few dozen items each pair counts for over 1%.
 - With an outlier that's far off on just one axis, keep the evenness at 0.5 or more. At 0 the scatter is only stretched, so the outlier squashes the rest into a line. About 10% to 20% of their pairs are then turned, and 15% to 30% are far.
 

@@ -1,4 +1,5 @@
 # Reviews
+Each is about the commit that it names. The bugs in both have since been fixed, and their questions settled. README.md says what holds today.
 
 ## 2027-01-08, at 8712a83
 Two bugs, both in where items land on a grid with spare cells. Cells are (column, row), and the options are the defaults unless they're given.

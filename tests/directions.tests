@@ -193,6 +193,15 @@ test "with clusters anywhere, at most 10% of close pairs are turned and 15% far"
   expect harm.far <= harm.pairs * 15 / 100
 }
 
+test "a log-normal scatter has at most 5% of its close pairs turned, and a quarter far" {
+  var rng = random.new(each(0..3))
+  items =
+    List.filled_by(400, _ => Item { x: (2.0 * rng.normal()).exp(), y: (2.0 * rng.normal()).exp() })
+  harm = harm_to(items, [Grid.rectangle(:square, 20, 20)])
+  expect harm.turned <= harm.pairs * 5 / 100
+  expect harm.far <= harm.pairs * 25 / 100
+}
+
 // So two items that are level are never mirrored, and no two are the wrong way around on both axes.
 test "on a small full grid, a pair only loses its order on one axis to keep it on the other" (
   seed: u32,

@@ -119,3 +119,16 @@ test "without a price, those classes are left in 35 pieces" {
   expect layout.strays.size == 30
   expect layout.outlines.sum(outline => outline.rings.count(ring => twice_the_area(ring) > 0)) == 35
 }
+
+test "a whole stripe stays astray at the advised price, and comes in at three times that" {
+  items = List.filled_by(900, i => Item {
+    x: F64(i % 30),
+    y: F64(i / 30),
+    group: ["A", "B", "A"][i % 30 / 10],
+  })
+
+  (stray_cost, left) = each((100_000_000, 300), (300_000_000, 0))
+  expect tilegrid.arrange(items, Grid.rectangle(:square, 30, 30), [], Options {
+    stray_cost,
+  }).strays.size == left
+}
