@@ -71,7 +71,7 @@ A group's *pieces* are its cells, joined wherever two of them touch. Its *main p
 
 **One piece isn't guaranteed,** at any price. Pins or gaps in the grid can keep a group apart, and swaps are made one at a time, so a stray stays if no single swap pays. That's no failure, so look at `strays`.
 
-**The table is only for fringes. A whole block can stay astray** if it's more than about seven cells from its main piece. Three equal stripes of groups A, B and A, filling 30 by 30 squares, keep all 300 strays at 100,000,000, and none at 300,000,000. Two groups in opposite quarters of 10,000 items keep 700 to 1,500.
+**The table is only for fringes. A whole block can stay astray** if it's more than about seven cells from its main piece. Three equal stripes of groups A, B and A, filling 30 by 30 squares, keep all 300 strays at 100,000,000, and none at 300,000,000. Two groups in opposite quarters of 10,000 items keep about 700 to 1,500.
 
 On the table's sheets the price adds a second or two at most. It's slower if thousands of items are astray. These times are for 10,000 items, at 100,000,000:
 
@@ -142,7 +142,7 @@ The more a scatter has to be bent to fill its grid, the more pairs land far apar
 - With an outlier that's far off on just one axis, keep the evenness at 0.5 or more. At 0 the scatter is only stretched, so the outlier squashes the rest into a line. About 10% to 20% of their pairs are then turned, and 15% to 30% are far.
 
 ## Keeping a scatter upright
-A layout is *turned over* if, before any swap, on either axis, more pairs have their cells' centers in the opposite order from their positions than in the same order. On a rectangle that's rare, however long and roomy it is. The tests allow 2% of draws. Of 50,000 even scatters of 2 to 40 items, on rectangles of every shape from 2 by 2 to 400 by 2, none was turned over. These limits remain, and all come from the stagger of hexagons:
+A layout is *turned over* if, before any swap, on either axis, more pairs have their cells' centers in the opposite order from their positions than in the same order. On a rectangle that's rare, however long and roomy it is. The tests allow 2% of draws. Of 50,000 even scatters of 2 to 40 items, on rectangles of every shape from 2 by 2 to 400 by 2, none was turned over. These limits remain, all on hexagons:
 
 - A single row of `:hex_columns`, or a single column of `:hex_rows`, only has its stagger for a second axis. On that axis a few items are often turned over.
 - A handful of clustered items that nearly fill eight hexagons or fewer were turned over in up to 9% of draws. So were three items with tied positions on 300 by 5 `:hex_columns`, in 13%.

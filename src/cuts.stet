@@ -65,9 +65,7 @@ pub fn Cuts.of(shape: Shape, piece: [Cell]) -> Cuts {
   var subtrees = List.filled(cells.size, Subtree { end: 0, lowest: 0 })
   var branches = List.filled(cells.size, Branch { start: 0, end: 0 })
   for rank in reverse 0..cells.size {
-    invariant subtrees.size == cells.size, branches.size == cells.size
-    invariant are_subtrees(shape, cells, subtrees, rank)
-    invariant every at, branch in branches { hangs_by_rank(shape, cells, branch, at) }
+    invariant are_subtrees(shape, cells, subtrees, rank)  // Children are done before their parent.
 
     (subtree, branch) = join_children(shape, cells, ranks, subtrees, rank)
     subtrees[rank] = subtree
@@ -101,7 +99,6 @@ fn join_children(
   while end <= most {
     decreases cells.size - end
     invariant rank < end, lowest <= least, touch_only(shape, cells, rank + 1, end, lowest)
-    invariant hangs_by_rank(shape, cells, branch, rank)
 
     child = subtrees[end]
     if child.lowest >= rank and child.end - end > branch.end - branch.start {
@@ -133,7 +130,6 @@ fn ranks_around(shape: Shape, cells: [Cell], ranks: Map<Cell, Size>, rank: Size)
 
   var least = rank, most = rank
   for side in 0..shape.side_count() {
-    invariant most < cells.size
     invariant every done in 0..side {
       if shape.across(cells[rank], done) is some(next) and ranks.get(next) is some(other) {
         least <= other <= most

@@ -269,7 +269,6 @@ fn Pieces.largest_remnant(self, gone: Cell) -> Int {
     if @remnant_at(cell, gone) is some(remnant) { remnant.size <= result }
   }
 
-  proof a_branch_is_in_its_piece(self, gone)
   if @piece_of.get(gone) != @main { return @main.size }
   hanging = @cuts.branch_size(gone)
   max(max(hanging, @main.size - 1 - hanging), @runner_up)

@@ -414,8 +414,6 @@ proof fn a_branch_is_in_its_piece(pieces: Pieces, gone: Cell) {
   }
 
   claim branch.size == 0 or pieces.piece_of.get(gone) == pieces.main
-
-  a_branch_hangs_by_its_cut(pieces.cuts, gone)
 }
 
 proof fn touching_cells_share_a_remnant(pieces: Pieces, a: Cell, b: Cell, gone: Cell) {
@@ -429,6 +427,8 @@ proof fn touching_cells_share_a_remnant(pieces: Pieces, a: Cell, b: Cell, gone: 
 
   touching_is_mutual(pieces.shape, a, b)
   touching_cells_share_a_piece(pieces.shape, pieces.region, pieces.piece_of, a, b)
+
+  // Within that piece, they're both on the branch or both off it.
   a_branch_hangs_by_its_cut(pieces.cuts, gone)
 }
 
@@ -512,7 +512,6 @@ proof fn no_piece_outgrows(pieces: Pieces, from: Cell, to: Cell, around: [Remnan
   claim outside_count(pieces.shape, after) >= pieces.region.size - most
 
   spec at = pieces.region.find(from) else 0
-  prove after == pieces.region.with_item_at(at, to)
   prove every cell in after { piece_size(pieces.shape, after, cell) <= most } by {
     if cell == to or is_in_any(pieces, from, around, cell) {
       the_joined_piece_is_bounded(pieces, at, from, to, around, cell)
