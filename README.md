@@ -142,10 +142,11 @@ The more a scatter has to be bent to fill its grid, the more pairs land far apar
 - With an outlier that's far off on just one axis, keep the evenness at 0.5 or more. At 0 the scatter is only stretched, so the outlier squashes the rest into a line. About 10% to 20% of their pairs are then turned, and 15% to 30% are far.
 
 ## Keeping a scatter upright
-A layout is *turned over* if, before any swap, on either axis, more pairs have their cells' centers in the opposite order from their positions than in the same order. On a rectangle that's rare, however long and roomy it is. The tests allow 2% of draws. Of 50,000 even scatters of 2 to 40 items, on rectangles of every shape from 2 by 2 to 400 by 2, none was turned over. These limits remain, all on hexagons:
+A layout is *turned over* if, before any swap, on either axis, more pairs have their cells' centers in the opposite order from their positions than in the same order. On a rectangle that's rare, however long and roomy it is. The tests allow 2% of draws. Of 50,000 even scatters of 2 to 40 items, on rectangles of every shape from 2 by 2 to 400 by 2, none was turned over. These limits remain:
 
 - A single row of `:hex_columns`, or a single column of `:hex_rows`, only has its stagger for a second axis. On that axis a few items are often turned over.
 - A handful of clustered items that nearly fill eight hexagons or fewer were turned over in up to 9% of draws. So were three items with tied positions on 300 by 5 `:hex_columns`, in 13%.
+- Over 256 items that lie exactly on a sloping line have to zigzag to fill a long grid. About as many pairs then go each way across it, so it's often just turned over.
 
 Pins can turn a layout over too. And to stay upright, a few items that slope across a long grid may leave its other two corners empty.
 

@@ -31,9 +31,8 @@ const max_elongation = 2.0
 const least_breadth = 0.7
 const longest_kept_line = 4
 
-// A long grid's depth is how many evenly spread spots fit across it. Untangling only heeds both
-// axes if that's `least_depth` or more. Under `thin_depth`, a few spots gain little by trading
-// sides.
+// Untangling only heeds both axes of a long grid if that's `least_depth` spots deep, or more. Under
+// `thin_depth`, a few spots gain little by trading sides.
 const least_depth = 3.0
 const thin_depth = 1.5
 const handful = 5.0
@@ -43,8 +42,10 @@ const handful = 5.0
 const reach_from_center = 0.49
 const reach_from_spot = 0.75
 
-// It takes a matching to check whether a scatter is turned over, and a large one hardly ever is.
+// It takes a matching to check whether a scatter is turned over. One that's larger than this hardly
+// ever is, and nor is one that's this many spots deep on both axes.
 const most_checked = 256
+const unchecked_depth = 5.0
 
 // The places can be on any scale. The centers and the result are in a Point's units, and so is the
 // size of the rectangle that the cells fill, if they do.
@@ -70,19 +71,23 @@ pub fn even_out(places: [Place], centers: [Place], rectangle: Point? = none) -> 
 }
 
 // If the spots would turn the scatter over, moves them toward evenly spaced ones that keep its
-// order on both axes. Those may leave corners empty, so half the way is tried first. The grid has
+// order on both axes. Those may leave corners empty, so short moves are tried first. The grid has
 // to be a rectangle, or they could lie in its gaps.
 fn keep_upright(spots: [Place], guides: [Place], centers: [Place]) -> List<Place> {
   claim result.size == spots.size
 
-  if spots.size > most_checked or not is_turned_over(spots, guides, centers) { return spots }
+  is_deep = axes.all(axis => depth_of(spots.size, centers, axis) >= unchecked_depth)
+  if is_deep or spots.size > most_checked or not is_turned_over(spots, guides, centers) {
+    return spots
+  }
+
   var ordered = copy spots
   for axis in axes {
     order = guided_order(guides, spots, axis)
     line_up(edit ordered, order, axis, shares(centers, axis, spots.size))
   }
 
-  for part in [0.5, 1.0] {
+  for part in [0.125, 0.25, 0.5, 1.0] {
     moved = List.filled_by(spots.size, i => spots[i].mix(ordered[i], part))
     if not is_turned_over(moved, guides, centers) { return moved }
   }
@@ -97,7 +102,7 @@ fn untangle_both_axes(edit spots: List<Place>, guides: [Place], centers: [Place]
   is_wide = breadth(centers, axes[0]) >= breadth(centers, axes[1])
   (along, across) = if is_wide { (axes[0], axes[1]) } else { (axes[1], axes[0]) }
   elongation = breadth(centers, along) / breadth_of_cells(centers, across)
-  depth = 2.0 * breadth_of_cells(centers, across) / spacing(spots.size, centers.size)
+  depth = depth_of(spots.size, centers, across)
   if elongation <= max_elongation or depth >= least_depth {
     untangle(edit spots, guides, Bounds.of(centers))
     return
@@ -130,6 +135,11 @@ fn reorder(edit spots: List<Place>, guides: [Place], axis: Place) {
 // Returns the indexes in the guides' order along an axis, or where those tie, in the spots'.
 fn guided_order(guides: [Place], spots: [Place], axis: Place) -> List<Int> {
   ranking(spots.map(spot => spot.dot(axis))).sorted_by(i => guides[i].dot(axis))
+}
+
+// How many evenly spread spots fit across the grid.
+fn depth_of(spot_count: Size, centers: [Place], across: Place) -> F64 {
+  2.0 * breadth_of_cells(centers, across) / spacing(spot_count, centers.size)
 }
 
 // How far apart evenly spread spots are.
