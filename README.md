@@ -27,7 +27,7 @@ fn main() {
 demo/main.stet draws a tile map of the USA, with a stray cost that keeps its regions together. Build it with `stet build demo/main.stet -o tmp/demo`, and run `tmp/demo > tmp/usa.svg`, or `tmp/demo square`.
 
 ## How it works
-1. **Even out.** The scatter is stretched over the grid and its dense areas are spread, with close items kept the right way around. That gives each item a target.
+1. **Even out.** Each axis of the scatter is stretched separately over the grid, and its dense areas are spread, with close items kept the right way around. That gives each item a target.
 2. **Assign.** Items get cells at the least total *displacement*, which is the squared distance from an item's target to the center of its cell. Where two items are as cheap either way around, their positions decide.
 3. **Swap.** For each pair of neighbors that don't touch, one of them is tried in the cells around the other, trading places with whoever is there. If strays have a price, each is also tried in the cells that touch its group's main piece. A swap is made only if it lowers the whole cost, and this goes on until no such swap is left.
 
