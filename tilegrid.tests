@@ -1,4 +1,5 @@
-fn cell_at(column: Int, row: Int) -> Cell { Cell { column, row } }
+import ./tests/cells { cell_at }
+
 fn item_at(x: F64, y: F64) -> Item { Item { x, y } }
 fn pinned_to(column: Int, row: Int) -> Item { Item { x: 0.0, y: 0.0, pin: cell_at(column, row) } }
 

@@ -1,4 +1,4 @@
-fn in_top_row(columns: [Int]) -> List<Cell> { columns.map(column => Cell { column, row: 0 }) }
+import /tests/cells { in_top_row }
 
 // Three items in a row, which are one group, and each of which is a neighbor of the first.
 fn row_costs(lost_pair_cost: PairCost, stray_cost: StrayCost = 0) -> Costs {

@@ -1,7 +1,6 @@
 import random
+import /tests/cells { in_top_row }
 import ./grids { Grid }
-
-fn in_top_row(columns: [Int]) -> List<Cell> { columns.map(column => Cell { column, row: 0 }) }
 
 test "a trade inside the region can decide a tie for the main piece" {
   cells = in_top_row([0, 2])

@@ -1,4 +1,4 @@
-fn cell_at(column: Coordinate, row: Coordinate) -> Cell { Cell { column, row } }
+import /tests/cells { cell_at }
 
 test "odd lines of hexagons are shifted by half a cell" {
   expect Shape.square.center(cell_at(2, 1)) == Point { x: 2500, y: 1500 }

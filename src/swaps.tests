@@ -1,7 +1,6 @@
+import /tests/cells { columns_of, in_top_row }
 import ./costs { PairCost }
 import ./shapes { Shape }
-
-fn in_top_row(columns: [Int]) -> List<Cell> { columns.map(column => Cell { column, row: 0 }) }
 
 // The items start on their targets, and the first and the last are neighbors. Returns their
 // columns.
@@ -20,7 +19,7 @@ fn rejoined(
 
   targets = start.map(cell => Shape.square.center(cell))
   costs = Costs.new(:square, items, targets, [(0, start.size - 1)], lost_pair_cost, 0)
-  rejoin(items, Grid.from_picture(:square, picture), costs, start).map(cell => Int(cell.column))
+  columns_of(rejoin(items, Grid.from_picture(:square, picture), costs, start))
 }
 
 test "a swap is made if it lowers the cost, and not if it only matches it" {

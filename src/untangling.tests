@@ -1,8 +1,5 @@
 import random
-
-fn lattice(side: Size) -> List<Place> {
-  List.filled_by(side * side, i => vec2(F64(i % side), F64(i / side)).scale(1000.0))
-}
+import /tests/cells { lattice }
 
 fn in_rows(places: [Place]) -> List<Place> { places.sorted_by(place => (place.y, place.x)) }
 

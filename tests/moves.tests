@@ -1,5 +1,6 @@
 // Cases of moving one item by hand.
 import tilegrid { Cell, Grid, Item, Layout, Options, Pair, Problem, Shape }
+import ./cells { cell_at, columns_of }
 
 data Request { items: List<Item>, grid: Grid, neighbors: List<Pair>, options: Options }
 
@@ -8,9 +9,6 @@ fn Request.layout(self) -> Layout { tilegrid.arrange(@items, @grid, @neighbors, 
 fn Request.move(self, layout: Layout, item: Int, to: Cell) -> Layout {
   tilegrid.move_item(layout, @items, @grid, @neighbors, @options, item, to)
 }
-
-fn cell_at(column: Int, row: Int) -> Cell { Cell { column, row } }
-fn columns(cells: [Cell]) -> List<Int> { cells.map(cell => Int(cell.column)) }
 
 // Five items that are arranged in their own order, in one row of squares.
 fn the_row(pinned: [Int] = []) -> Request {
@@ -40,21 +38,21 @@ fn two_apart() -> Request {
 test "a moved item trades cells with whoever was there, even if the cost rises" {
   row = the_row()
   arranged = row.layout()
-  expect columns(arranged.cells) == [0, 1, 2, 3, 4] and arranged.lost_neighbors.is_empty()
+  expect columns_of(arranged.cells) == [0, 1, 2, 3, 4] and arranged.lost_neighbors.is_empty()
   expect arranged.strays == [3, 4] and arranged.cost == 1_000_000
 
   moved = row.move(arranged, 3, cell_at(2, 0))
-  expect columns(moved.cells) == [0, 1, 3, 2, 4] and moved.cost == 6_000_000
+  expect columns_of(moved.cells) == [0, 1, 3, 2, 4] and moved.cost == 6_000_000
   expect moved.lost_neighbors == [(1, 2)] and moved.strays.is_empty()
   expect moved.outlines.map(outline => outline.rings.size) == [1, 1]
-  expect columns(moved.cells_before_swaps) == [0, 1, 2, 3, 4]
+  expect columns_of(moved.cells_before_swaps) == [0, 1, 2, 3, 4]
   expect moved.cost_before_swaps == 1_000_000 and moved.targets == arranged.targets
 }
 
 test "a move's result can be moved again, however far" {
   row = the_row()
   moved = row.move(row.move(row.layout(), 3, cell_at(2, 0)), 0, cell_at(4, 0))
-  expect columns(moved.cells) == [4, 1, 3, 2, 0] and moved.cost == 39_000_000
+  expect columns_of(moved.cells) == [4, 1, 3, 2, 0] and moved.cost == 39_000_000
   expect moved.lost_neighbors == [(1, 2)] and moved.strays == [0, 4]
   expect moved.outlines.map(outline => outline.rings.size) == [2, 2]
 }
@@ -69,11 +67,11 @@ test "moving an item back restores the layout, and moving it to its own cell cha
 test "an item can move to a vacant cell" {
   request = two_apart()
   arranged = request.layout()
-  expect columns(arranged.cells) == [0, 2] and arranged.cost == 0
+  expect columns_of(arranged.cells) == [0, 2] and arranged.cost == 0
   expect arranged.lost_neighbors == [(0, 1)] and arranged.strays == [1]
 
   moved = request.move(arranged, 1, cell_at(1, 0))
-  expect columns(moved.cells) == [0, 1] and moved.cost == 1_000_000
+  expect columns_of(moved.cells) == [0, 1] and moved.cost == 1_000_000
   expect moved.lost_neighbors.is_empty() and moved.strays.is_empty()
 
   rings = moved.outlines[0].rings.map(ring => ring.map(point => (Int(point.x), Int(point.y))))
@@ -132,7 +130,7 @@ test "a pinned item can't be moved or pushed out, but it can stay, and others ca
   expect row.move(arranged, 2, cell_at(3, 0)) fails :pinned(2)
   expect row.move(arranged, 3, cell_at(2, 0)) fails :pinned(2)
   expect row.move(arranged, 2, cell_at(2, 0)) == arranged
-  expect columns(row.move(arranged, 1, cell_at(3, 0)).cells) == [0, 3, 2, 1, 4]
+  expect columns_of(row.move(arranged, 1, cell_at(3, 0)).cells) == [0, 3, 2, 1, 4]
 }
 
 test "a move refuses the items and pairs that arranging does" {

@@ -1,5 +1,6 @@
 // Cases of groups that are in several pieces.
 import tilegrid { Cell, Grid, Item, Layout, Options, Pair, Shape, StrayCost }
+import ./cells { columns_of }
 import ./classes { classes, unmoved_count }
 import ./rings { twice_the_area }
 
@@ -26,8 +27,6 @@ fn in_a_row(
   tilegrid.arrange(items, Grid.rectangle(:square, items.size, 1), neighbors, options)
 }
 
-fn columns(layout: Layout) -> List<Int> { layout.cells.map(cell => Int(cell.column)) }
-
 test "the main piece has the most items, or in a tie, the lowest index" {
   expect in_a_row("A A B A B").strays == [3, 4]
   expect in_a_row("A B A A B").strays == [0, 4]
@@ -41,7 +40,7 @@ test "an item with no group is never a stray, and joins nothing" {
 
 test "the strays are those of the final cells" {
   layout = in_a_row("A A -", 0, [(0, 2)], [0])
-  expect columns(layout) == [0, 2, 1] and layout.lost_neighbors.is_empty()
+  expect columns_of(layout.cells) == [0, 2, 1] and layout.lost_neighbors.is_empty()
   expect layout.strays == [1] and layout.cost == 2_000_000
 }
 
@@ -60,40 +59,40 @@ test "cells are only joined where they share a side" {
 
 test "a pair stays lost if joining it would cut a group in two at a higher price" {
   layout = in_a_row("A A -", 10_000_000, [(0, 2)], [0])
-  expect columns(layout) == [0, 1, 2] and layout.lost_neighbors == [(0, 2)]
+  expect columns_of(layout.cells) == [0, 1, 2] and layout.lost_neighbors == [(0, 2)]
   expect layout.strays.is_empty() and layout.cost == 4_000_000
 }
 
 test "a group that pins keep apart is reported, at any price" {
   price = 4_611_686_018_427_387_904
   layout = in_a_row("A - A", price, pinned: [0, 2])
-  expect columns(layout) == [0, 1, 2] and layout.strays == [2]
+  expect columns_of(layout.cells) == [0, 1, 2] and layout.strays == [2]
   expect layout.cost_before_swaps == price and layout.cost == price
 }
 
 test "a stray is brought in if that lowers the cost, and not if it only matches it" {
   free = in_a_row("A A B A B", 0)
-  expect columns(free) == [0, 1, 2, 3, 4] and free.strays == [3, 4] and free.cost == 0
+  expect columns_of(free.cells) == [0, 1, 2, 3, 4] and free.strays == [3, 4] and free.cost == 0
 
   tied = in_a_row("A A B A B", 1_000_000)
-  expect columns(tied) == [0, 1, 2, 3, 4]
+  expect columns_of(tied.cells) == [0, 1, 2, 3, 4]
   expect tied.cost_before_swaps == 2_000_000 and tied.cost == 2_000_000
 
   joined = in_a_row("A A B A B", 1_000_001)
-  expect columns(joined) == [0, 1, 3, 2, 4] and joined.strays.is_empty()
+  expect columns_of(joined.cells) == [0, 1, 3, 2, 4] and joined.strays.is_empty()
   expect joined.cost_before_swaps == 2_000_002 and joined.cost == 2_000_000
 }
 
 test "a swap for a stray counts the pairs that it would lose" {
   layout = in_a_row("A A B A B", 3_000_000, [(1, 2), (3, 4)])
-  expect columns(layout) == [0, 1, 2, 4, 3]
+  expect columns_of(layout.cells) == [0, 1, 2, 4, 3]
   expect layout.lost_neighbors.is_empty() and layout.strays == [3]
   expect layout.cost_before_swaps == 6_000_000 and layout.cost == 5_000_000
 }
 
 test "joining a group may lose a pair" {
   layout = in_a_row("A B A", 10_000_000, [(0, 1), (1, 2)], [0])
-  expect columns(layout) == [0, 2, 1]
+  expect columns_of(layout.cells) == [0, 2, 1]
   expect layout.lost_neighbors == [(0, 1)] and layout.strays.is_empty()
   expect layout.cost_before_swaps == 10_000_000 and layout.cost == 6_000_000
 }
@@ -101,7 +100,8 @@ test "joining a group may lose a pair" {
 test "a stray can move to a vacant cell but not into a gap, even if lost pairs are free" {
   items = [Item { x: 0.0, y: 0.0, group: "A" }, Item { x: 1.0, y: 0.0, group: "A" }]
   options = Options { evenness: 0.0, lost_pair_cost: 0, stray_cost: Int.max_value() }
-  expect columns(tilegrid.arrange(items, Grid.from_picture(:square, "###"), [], options)) == [0, 1]
+  layout = tilegrid.arrange(items, Grid.from_picture(:square, "###"), [], options)
+  expect columns_of(layout.cells) == [0, 1]
   expect tilegrid.arrange(items, Grid.from_picture(:square, "#.#"), [], options).strays == [1]
 }
 

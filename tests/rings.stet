@@ -1,4 +1,4 @@
-// Measures rings for other tests, without the package's own geometry.
+// For tests: measures rings, without the package's own geometry.
 import /src/shapes { Point }
 
 // How many times the rings go clockwise around a point.
