@@ -1,6 +1,6 @@
 // Gathers groups that lie in solid blocks, at the price that README.md advises, against the clock.
 import tilegrid { Grid, Item }
-import /tests/classes { draw }
+import /tests/scatters { draw }
 import /tests/timing { timed }
 
 fn main() {

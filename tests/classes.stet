@@ -1,5 +1,6 @@
 // A sample for tests and scripts: nine classes of items, which overlap slightly.
 import tilegrid { Item, Layout }
+import ./scatters { draw }
 
 pub fn classes(count: Size) -> List<Item> {
   var state = 1, items = List<Item>()
@@ -10,11 +11,6 @@ pub fn classes(count: Size) -> List<Item> {
   }
 
   items
-}
-
-pub fn draw(edit state: Int) -> Int {
-  state = state * 48_271 % 2_147_483_647
-  state % 1000
 }
 
 // How many items end in the cell that they had before the swaps.

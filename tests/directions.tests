@@ -1,6 +1,7 @@
 // Checks that close items keep their directions and stay close, from what a caller can see.
 import random
 import tilegrid { Cell, Grid, Item, Options, Pair, Shape }
+import ./scatters { four_clusters, sheet }
 
 // Of some close pairs, how many were turned around and how many landed far apart.
 data Harm { pairs: Int = 0, turned: Int = 0, far: Int = 0 }
@@ -62,25 +63,6 @@ fn rows_of(cells: [Cell]) -> Text {
   order = List.filled_by(16, i => i).sorted_by(i => (cells[i].row, cells[i].column))
   List.filled_by(4, row => order[row * 4..row * 4 + 4].map(i => "{i}").join(" ")).join(" / ")
 }
-
-const four_clusters: List<(Int, Int)> = [(0, 0), (3000, 1000), (1000, 4000), (5000, 5000)]
-
-// Deals items to the corners in turn, and puts each somewhere in a square that's 1,000 wide.
-fn sheet(count: Size, corners: [(Int, Int)], seed: Int = 1) -> List<Item> {
-  var state = seed
-  draws = List.filled_by(2 * count, _ => {
-    state = state * 48_271 % 2_147_483_647
-    state % 1000
-  })
-
-  List.filled_by(count, i => {
-    (x, y) = corners[i % corners.size]
-    Item { x: F64(x + draws[2 * i]), y: F64(y + draws[2 * i + 1]) }
-  })
-}
-
-expect sheet(3, four_clusters).map(item => (item.x, item.y))
-  == [(271.0, 794.0), (3886.0, 1637.0), (1041.0, 4683.0)]
 
 test "four little squares keep their shapes" {
   options = Options { evenness: each(1.0, 0.5, 0.0) }

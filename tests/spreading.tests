@@ -1,9 +1,14 @@
 // Checks that evenness 1 spreads the items over the whole grid, from what a caller can see.
 import random
 import tilegrid { Cell, Grid, Item, Shape }
+import ./scatters { Hubs, Scatter, items_of }
 
 type Form = full | notched | hollow | islands
-type Scatter = even | bell | clusters | points
+
+// The scatters that the limits here were measured on.
+type Kind = Scatter where it is :even | :bell | :clusters | :points
+
+const hubs = Hubs { fewest: 1, most: 6, side: 9.0 }
 
 fn grid_of(form: Form, shape: Shape, side: Size) -> Grid {
   cells = Grid.rectangle(shape, side, side).cells.filter(cell => {
@@ -17,19 +22,6 @@ fn grid_of(form: Form, shape: Shape, side: Size) -> Grid {
   })
 
   Grid { shape, cells }
-}
-
-fn items_of(edit rng: random.Rng, scatter: Scatter, count: Size) -> List<Item> {
-  hubs = List.filled_by(rng.between(1, 6), _ => (rng.float() * 9.0, rng.float() * 9.0))
-  List.filled_by(count, i => {
-    (x, y) = hubs[i % hubs.size]
-    match scatter {
-      :even => Item { x: rng.float(), y: rng.float() }
-      :bell => Item { x: rng.normal(), y: rng.normal() }
-      :clusters => Item { x: x + rng.float(), y: y + rng.float() }
-      :points => Item { x, y }
-    }
-  })
 }
 
 // What part of the cells is in each ninth of a grid.
@@ -48,13 +40,13 @@ test "each ninth of a roomy grid gets from a third to five thirds of its share" 
   seed: u32,
   shape: Shape,
   form: Form,
-  scatter: Scatter,
+  scatter: Kind,
 ) {
   var rng = random.new(seed)
   side = 3 * rng.between(6, 10)
   grid = grid_of(form, shape, side)
   count = rng.between(100, 180)
-  parts = ninths(tilegrid.arrange(items_of(edit rng, scatter, count), grid).cells, side)
+  parts = ninths(tilegrid.arrange(items_of(edit rng, scatter, count, hubs), grid).cells, side)
   for at, share in ninths(grid.cells.keys(), side) {
     expect share <= 3.0 * parts[at] <= 5.0 * share
   }
@@ -63,12 +55,13 @@ test "each ninth of a roomy grid gets from a third to five thirds of its share" 
 test "even a few items reach every third of a roomy grid, across and down" (
   seed: u32,
   shape: Shape,
-  scatter: Scatter,
+  scatter: Kind,
 ) {
   var rng = random.new(seed)
   side = 3 * rng.between(2, 8)
   count = rng.between(12, 30)
-  cells = tilegrid.arrange(items_of(edit rng, scatter, count), grid_of(:full, shape, side)).cells
+  cells =
+    tilegrid.arrange(items_of(edit rng, scatter, count, hubs), grid_of(:full, shape, side)).cells
   for third in 0..3 {
     expect cells.any(cell => cell.column * 3 / side == third)
     expect cells.any(cell => cell.row * 3 / side == third)
@@ -169,7 +162,8 @@ test "a few items reach both outer thirds of a very long rectangle" {
 
 test "100 scattered items use all four rows of a strip that's 100 cells long" {
   var rng = random.new(1)
-  cells = tilegrid.arrange(items_of(edit rng, :even, 100), Grid.rectangle(:square, 100, 4)).cells
+  cells =
+    tilegrid.arrange(items_of(edit rng, :even, 100, hubs), Grid.rectangle(:square, 100, 4)).cells
   for row in 0..4 { expect cells.count(cell => cell.row == row) >= 5 }
 }
 
@@ -191,12 +185,12 @@ fn quarter_of_strip(heading: Heading, length: Size, width: Size, quarter: Size) 
 // Seed 53 puts all the items at one point, on a strip that's too narrow for two lines of them.
 test "however long a roomy grid is, each quarter of it gets 20% to 30% of the items" {
   var rng = random.new(each(0, 1, 2, 3, 4, 5, 6, 7, 53))
-  (heading, scatter) = (each(Heading.all), each(Scatter.all))
+  (heading, scatter) = (each(Heading.all), each(Scatter.even, :bell, :clusters, :points))
   (length, width) = (2 * rng.between(50, 120), 2 * rng.between(3, 8))
   quarters = List.filled_by(4, quarter => quarter_of_strip(heading, length, width, quarter))
   grid = Grid { shape: Shape.all[rng.below(3)], cells: Set.of(quarters.flat_map(cells => cells)) }
   count = rng.between(250, 350)
-  cells = tilegrid.arrange(items_of(edit rng, scatter, count), grid).cells
+  cells = tilegrid.arrange(items_of(edit rng, scatter, count, hubs), grid).cells
   for quarter in quarters {
     expect count * 20 <= cells.count(cell => quarter.has(cell)) * 100 <= count * 30
   }

@@ -1,7 +1,7 @@
 // Checks that evening out doesn't turn a scatter over, from what a caller can see.
 import random
 import tilegrid { Grid, Item, Shape }
-import ./classes { draw }
+import ./scatters { Hubs, Scatter, draw, items_of }
 
 // On each axis, how many more pairs have their centers in the same order than in the opposite one.
 fn leads(items: [Item], grid: Grid) -> (Int, Int) {
@@ -52,32 +52,20 @@ test "at most 4 of 200 drawn scatters are turned over on a long grid" {
   expect turned_over <= 4
 }
 
-type Scatter = even | sloping | clusters | skewed | rounded
-
-fn items_of(edit rng: random.Rng, scatter: Scatter, count: Size) -> List<Item> {
-  hubs = List.filled_by(rng.between(2, 5), _ => (rng.float() * 6.0, rng.float() * 6.0))
-  List.filled_by(count, i => {
-    (x, y) = (rng.float(), rng.float())
-    match scatter {
-      :even => Item { x, y }
-      :sloping => Item { x, y: x + y / 5.0 }
-      :clusters => Item { x: x + hubs[i % hubs.size].0, y: y + hubs[i % hubs.size].1 }
-      :skewed => Item { x: (8.0 * x).exp(), y: (8.0 * y).exp() }
-      :rounded => Item { x: (10.0 * x).floor(), y: (3.0 * y).floor() }
-    }
-  })
-}
+// The scatters that the limits here were measured on.
+const kinds: List<Scatter> = [:even, :sloping, :clusters, :skewed, :rounded]
+const hubs = Hubs { fewest: 2, most: 5, side: 6.0 }
 
 test "at most 2% of scatters of any kind are turned over, however long and roomy the rectangle" {
   set_time_limit(120s)
-  (shape, scatter) = (each(Shape.all), each(Scatter.all))
+  (shape, scatter) = (each(Shape.all), each(kinds))
   var rng = random.new(1), turned_over = 0
   for _ in 0..100 {
     short = rng.between(2, [2, 4, 8][rng.below(3)])
     long = short * rng.between(1, [5, 40][rng.below(2)])
     (columns, rows) = if rng.chance(0.5) { (long, short) } else { (short, long) }
     count = rng.between(2, min(columns * rows, [6, 12, 40][rng.below(3)]))
-    items = items_of(edit rng, scatter, count)
+    items = items_of(edit rng, scatter, count, hubs)
     turned_over += Int(is_turned_over(items, Grid.rectangle(shape, columns, rows)))
   }
 
@@ -91,7 +79,7 @@ test "a few items on a long grid keep their order along it, and most of their or
   grid = Grid.rectangle(each(Shape.all), columns, rows)
   var rng = random.new(1), along = 0, across = 0
   for _ in 0..10 {
-    lead = leads(items_of(edit rng, :even, count), grid)
+    lead = leads(items_of(edit rng, :even, count, hubs), grid)
     (along, across) = (along + lead.0, across + lead.1)
   }
 
@@ -105,7 +93,7 @@ test "a few sloping items aren't turned over on a grid that's only a little long
   grid = Grid.rectangle(each(Shape.all), columns, rows)
   var rng = random.new(1), turned_over = 0
   for _ in 0..50 {
-    turned_over += Int(is_turned_over(items_of(edit rng, :sloping, count), grid))
+    turned_over += Int(is_turned_over(items_of(edit rng, :sloping, count, hubs), grid))
   }
 
   expect turned_over <= 1
