@@ -1,14 +1,7 @@
 // Cases of moving one item by hand.
 import tilegrid { Cell, Grid, Item, Layout, Options, Pair, Problem, Shape }
 import ./cells { cell_at, columns_of }
-
-data Request { items: List<Item>, grid: Grid, neighbors: List<Pair>, options: Options }
-
-fn Request.layout(self) -> Layout { tilegrid.arrange(@items, @grid, @neighbors, @options) }
-
-fn Request.move(self, layout: Layout, item: Int, to: Cell) -> Layout {
-  tilegrid.move_item(layout, @items, @grid, @neighbors, @options, item, to)
-}
+import ./model { Request }
 
 // Five items that are arranged in their own order, in one row of squares.
 fn the_row(pinned: [Int] = []) -> Request {
