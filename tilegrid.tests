@@ -113,3 +113,17 @@ test "pins can fill the whole grid" {
   layout = arrange([pinned_to(1, 0), pinned_to(0, 0)], Grid.rectangle(:square, 2, 1), [(0, 1)])
   expect layout.cells == [cell_at(1, 0), cell_at(0, 0)] and layout.lost_neighbors.is_empty()
 }
+
+test "any finite positions can be arranged" (
+  positions: List<(F64, F64)>,
+  shape: Shape,
+  options: Options,
+) {
+  items = positions.map(((x, y)) => Item { x, y })
+  grid = Grid.rectangle(shape, 4, items.size.ceil_div(4))
+  if items.all(item => item.x.is_finite() and item.y.is_finite()) {
+    expect Set.of(arrange(items, grid, options: options).cells).size == items.size
+  } else {
+    expect arrange(items, grid, options: options) fails :not_finite(_)
+  }
+}

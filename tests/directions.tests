@@ -1,6 +1,7 @@
 // Checks that close items keep their directions and stay close, from what a caller can see.
 import random
 import tilegrid { Cell, Grid, Item, Options, Pair, Shape }
+import ./model { random_request }
 import ./scatters { four_clusters, sheet }
 
 // Of some close pairs, how many were turned around and how many landed far apart.
@@ -40,14 +41,6 @@ fn harm_to(items: [Item], grids: [Grid], evenness: F64 = 1.0) -> Harm {
   harm
 }
 
-// How many of the cells are in each quarter of a grid with an even side.
-fn quarter_counts(cells: [Cell], side: Size) -> List<Int> {
-  List.filled_by(
-    4,
-    quarter => cells.count(cell => cell.column * 2 / side + cell.row * 2 / side * 2 == quarter),
-  )
-}
-
 fn little_squares() -> List<Item> {
   corners = [(0, 0), (30, 10), (10, 40), (50, 50)]
   List.filled_by(16, i => Item {
@@ -85,11 +78,6 @@ test "400 items in clusters aren't shuffled, on any shape and with or without sp
   expect harm.pairs == 758
   expect harm.turned <= 37
   expect harm.far <= 15
-}
-
-test "400 items in clusters fill every quarter of a grid with spare cells" {
-  layout = tilegrid.arrange(sheet(400, four_clusters), Grid.rectangle(:square, 22, 22))
-  for count in quarter_counts(layout.cells, 22) { expect 90 <= count <= 110 }
 }
 
 test "400 items with no clusters aren't shuffled" {
@@ -221,41 +209,6 @@ test "at evenness 1, it makes no difference how far off an outlier is" {
     == tilegrid.arrange(items + [Item { x: 6001.0, y: -1.0 }], grid)
 }
 
-type Huddle = clusters | line | points
-
-test "however items huddle, each quarter of a roomy grid gets 20% to 30% of them" (
-  seed: u32,
-  shape: Shape,
-  huddle: Huddle,
-) {
-  var rng = random.new(seed)
-  side = 2 * rng.between(7, 15)
-  corners = List.filled_by(rng.between(1, 6), _ => (rng.below(9000), rng.below(9000)))
-  var items = sheet(rng.between(100, 180), corners)
-  for i, edit item in items {
-    match huddle {
-      :clusters => {}
-      :line => item.y = item.x
-      :points =>
-        (item.x, item.y) = (F64(corners[i % corners.size].0), F64(corners[i % corners.size].1))
-    }
-  }
-
-  for count in quarter_counts(
-    tilegrid.arrange(items, Grid.rectangle(shape, side, side)).cells,
-    side,
-  ) {
-    expect items.size * 20 <= count * 100 <= items.size * 30
-  }
-}
-
-test "items in a line are spread as widely as any" {
-  items = List.filled_by(each(100..110), i => Item { x: F64(i), y: F64(i) })
-  for count in quarter_counts(tilegrid.arrange(items, Grid.rectangle(:square, 20, 20)).cells, 20) {
-    expect items.size * 20 <= count * 100 <= items.size * 30
-  }
-}
-
 test "a large scatter that's nearly a grid keeps its shape" {
   var rng = random.new(1)
   grid = Grid.rectangle(each(Shape.all), 36, 25)
@@ -288,4 +241,81 @@ test "with little or no evening, a far outlier or very tight clusters don't shuf
   harm = harm_to(items, every_shape(side), each(0.0, 0.0001))
   expect harm.turned <= harm.pairs * 5 / 100
   expect harm.far <= harm.pairs * 2 / 100
+}
+
+test "a scatter that's already a grid keeps its shape" (seed: u32, shape: Shape) {
+  var rng = random.new(seed)
+  grid = Grid.rectangle(shape, rng.between(1, 7), rng.between(1, 7))
+  var cells = grid.cells.keys()
+  rng.shuffle(edit cells)
+  items = cells.map(cell => Item {
+    x: F64(shape.center(cell).x) * 3.0,
+    y: F64(shape.center(cell).y) - 9.0,
+  })
+
+  expect tilegrid.arrange(items, grid, options: Options { evenness: rng.float() }).cells == cells
+}
+
+test "at evenness 1, items fill a single row or column in the order of their positions" (
+  seed: u32,
+  is_row: Bool,
+) {
+  var rng = random.new(seed), ranks = List.filled_by(rng.between(1, 40), i => i)
+  rng.shuffle(edit ranks)
+  items = ranks.map(rank => {
+    (along, aside) = (1.5.powi(rank), rng.float())
+    if is_row { Item { x: along, y: aside } } else { Item { x: aside, y: along } }
+  })
+
+  (columns, rows) = if is_row { (items.size, 1) } else { (1, items.size) }
+  cells = tilegrid.arrange(items, Grid.rectangle(:square, columns, rows)).cells
+  expect cells.map(cell => cell.column + cell.row) == ranks
+}
+
+// Items that are nearly level can end up either way around, so this counts over many scatters.
+test "on a grid with spare cells, at most a tenth of all directions are reversed" {
+  (side, count) = each((2, 3), (3, 3), (3, 5), (3, 7), (4, 6), (6, 20))
+  var rng = random.new(1), reversed = 0, directions = 0
+  for trial in 0..90 {
+    shape = Shape.all[trial % 3]
+    items = List.filled_by(count, _ => Item { x: rng.float(), y: rng.float() })
+    cells = tilegrid.arrange(items, Grid.rectangle(shape, side, side)).cells
+    centers = cells.map(cell => shape.center(cell))
+    directions += count * (count - 1)
+    for i, a in items {
+      for j, b in items {
+        if a.x < b.x and centers[i].x > centers[j].x { reversed += 1 }
+        if a.y < b.y and centers[i].y > centers[j].y { reversed += 1 }
+      }
+    }
+  }
+
+  expect reversed <= directions / 10
+}
+
+// A pair is backward if it loses its order on one axis without keeping it on the other.
+test "before the swaps, two items are only backward if trading their cells would add displacement" (
+  seed: u32,
+) {
+  base = each(1.1, 100.0)
+  var request = random_request(seed, 6, 36)
+  for edit item in request.items { (item.x, item.y) = (base.pow(item.x), base.pow(item.y)) }
+  layout = request.layout()
+  cells = layout.cells_before_swaps
+  y_sign = if request.options.y_axis is :down { 1.0 } else { -1.0 }
+  for i, a in request.items {
+    for j, b in request.items[..i] {
+      (from, to) = (request.center(cells[i]), request.center(cells[j]))
+      across = (b.x - a.x) * F64(to.0 - from.0)
+      down = (b.y - a.y) * y_sign * F64(to.1 - from.1)
+      if min(across, down) >= 0.0 or max(across, down) > 0.0 { continue }
+
+      var traded = copy cells
+      traded.swap(i, j)
+      if request.allows(traded) {
+        expect request.displacement(layout.targets, traded)
+          > request.displacement(layout.targets, cells)
+      }
+    }
+  }
 }

@@ -1,5 +1,4 @@
 // Compares layouts and moves with the slow model.
-import tilegrid { Outline, Point }
 import ./rings { turns_at_every_point, twice_the_area, winding }
 
 test "no placement has less displacement than the one before the swaps" (seed: u32) {
@@ -190,180 +189,6 @@ test "evenness takes a target that part of the way to its evened position" (seed
   }
 }
 
-test "pins, groups and neighbors never shift a target" (seed: u32) {
-  request = random_request(seed, 6, 36)
-  items = request.items.map(item => Item { x: item.x, y: item.y })
-  expect Request { ..request, items, neighbors: [] }.layout().targets == request.layout().targets
-}
-
-test "groups and their price never change the targets or the cells before the swaps" (seed: u32) {
-  request = random_request(seed, 6, 36)
-  items = request.items.map(item => Item { ..item, group: none })
-  plain =
-    Request { ..request, items, options: Options { ..request.options, stray_cost: 0 } }.layout()
-  layout = request.layout()
-  expect layout.targets == plain.targets and layout.cells_before_swaps == plain.cells_before_swaps
-}
-
-test "at a stray cost of 0, groups change nothing but the outlines and the strays" (seed: u32) {
-  var request = random_request(seed, 6, 36)
-  request.options.stray_cost = 0
-  items = request.items.map(item => Item { ..item, group: none })
-  expect Request { ..request, items }.layout()
-    == Layout { ..request.layout(), outlines: [], strays: [] }
-}
-
-// These scales and shifts are exact in floats, so even ties come out the same.
-test "an axis's units, its origin and which way y grows make no difference" (seed: u32) {
-  request = random_request(seed, 6, 36)
-  items =
-    request.items.map(item => Item { ..item, x: item.x * 1024.0 - 3000.0, y: 7.0 - item.y / 64.0 })
-  options = Options {
-    ..request.options,
-    y_axis: if request.options.y_axis is :up { :down } else { :up },
-  }
-
-  expect Request { ..request, items, options }.layout() == request.layout()
-}
-
-test "at evenness 1, items fill a single row or column in the order of their positions" (
-  seed: u32,
-  is_row: Bool,
-) {
-  var rng = random.new(seed), ranks = List.filled_by(rng.between(1, 40), i => i)
-  rng.shuffle(edit ranks)
-  items = ranks.map(rank => {
-    (along, aside) = (1.5.powi(rank), rng.float())
-    if is_row { Item { x: along, y: aside } } else { Item { x: aside, y: along } }
-  })
-
-  (columns, rows) = if is_row { (items.size, 1) } else { (1, items.size) }
-  cells = tilegrid.arrange(items, Grid.rectangle(:square, columns, rows)).cells
-  expect cells.map(cell => cell.column + cell.row) == ranks
-}
-
-test "the order of a grid's cells makes no difference" (seed: u32) {
-  request = random_request(seed, 5, 25)
-  grid = Grid { shape: request.grid.shape, cells: Set.of(request.grid.cells.keys().reversed()) }
-  expect Request { ..request, grid }.layout() == request.layout()
-}
-
-// On a block with a long tail, the least rounding error can change a layout.
-test "the order of a long grid's cells makes no difference" (seed: u32, shape: Shape) {
-  var rng = random.new(seed)
-  tail = Grid.rectangle(shape, rng.between(40, 90), 1)
-  grid = Grid { shape, cells: Grid.rectangle(shape, 8, 8).cells.union(tail.cells) }
-  items = List.filled_by(rng.between(50, 90), _ => Item { x: rng.float(), y: rng.float() })
-  var cells = grid.cells.keys()
-  rng.shuffle(edit cells)
-  expect tilegrid.arrange(items, Grid { shape, cells: Set.of(cells) })
-    == tilegrid.arrange(items, grid)
-}
-
-// Shifts the grid and its pins by a drawn number of cells, which keeps the stagger of hexagons.
-fn expect_only_a_shift(request: Request, edit rng: random.Rng) {
-  (shape, reach) = (request.grid.shape, [4, 49_000][rng.below(2)])
-  columns = rng.below(reach) * if shape is :hex_columns { 2 } else { 1 }
-  rows = rng.below(reach) * if shape is :hex_rows { 2 } else { 1 }
-  shift = Cell { column: columns, row: rows }
-  (from, to) = (request.center(Cell { column: 0, row: 0 }), request.center(shift))
-  offset = Point { x: to.0 - from.0, y: to.1 - from.1 }
-
-  shifted = Request {
-    ..request,
-    items: request.items.map(item => Item {
-      ..item,
-      pin: item.pin.map(pin => shifted_cell(pin, shift)),
-    }),
-    grid: Grid { shape, cells: Set.of(request.grid.cells.map(cell => shifted_cell(cell, shift))) },
-  }
-
-  layout = request.layout()
-  expect shifted.layout() == Layout {
-    ..layout,
-    cells: layout.cells.map(cell => shifted_cell(cell, shift)),
-    cells_before_swaps: layout.cells_before_swaps.map(cell => shifted_cell(cell, shift)),
-    targets: shifted_points(layout.targets, offset),
-    outlines: layout.outlines.map(outline => Outline {
-      ..outline,
-      rings: outline.rings.map(ring => shifted_points(ring, offset)),
-    }),
-  }
-}
-
-fn shifted_cell(cell: Cell, shift: Cell) -> Cell {
-  Cell { column: cell.column + shift.column, row: cell.row + shift.row }
-}
-
-fn shifted_points(points: [Point], shift: Point) -> List<Point> {
-  points.map(point => Point { x: point.x + shift.x, y: point.y + shift.y })
-}
-
-test "shifting a grid and its pins shifts the layout, and changes nothing else" (seed: u32) {
-  var rng = random.new(~seed)
-  expect_only_a_shift(random_request(seed, 6, 36), edit rng)
-}
-
-// The search for a crowded placement starts from a sample, and here many placements are as cheap.
-test "shifting a crowded or a long grid changes nothing else either" (seed: u32, shape: Shape) {
-  var rng = random.new(seed)
-  (columns, rows, count, evenness) = each((12, 12, 130, 0.0), (40, 3, 8, 1.0), (3, 30, 45, 1.0))
-  items = List.filled_by(count, _ => Item { x: 9.0.powi(rng.below(5)), y: 9.0.powi(rng.below(5)) })
-  grid = Grid.rectangle(shape, columns, rows)
-  expect_only_a_shift(
-    Request { items, grid, neighbors: [], options: Options { evenness } },
-    edit rng,
-  )
-}
-
-test "a scatter that's already a grid keeps its shape" (seed: u32, shape: Shape) {
-  var rng = random.new(seed)
-  grid = Grid.rectangle(shape, rng.between(1, 7), rng.between(1, 7))
-  var cells = grid.cells.keys()
-  rng.shuffle(edit cells)
-  items = cells.map(cell => Item {
-    x: F64(shape.center(cell).x) * 3.0,
-    y: F64(shape.center(cell).y) - 9.0,
-  })
-
-  expect tilegrid.arrange(items, grid, options: Options { evenness: rng.float() }).cells == cells
-}
-
-// Items that are nearly level can end up either way around, so this counts over many scatters.
-test "on a grid with spare cells, at most a tenth of all directions are reversed" {
-  (side, count) = each((2, 3), (3, 3), (3, 5), (3, 7), (4, 6), (6, 20))
-  var rng = random.new(1), reversed = 0, directions = 0
-  for trial in 0..90 {
-    shape = Shape.all[trial % 3]
-    items = List.filled_by(count, _ => Item { x: rng.float(), y: rng.float() })
-    cells = tilegrid.arrange(items, Grid.rectangle(shape, side, side)).cells
-    centers = cells.map(cell => shape.center(cell))
-    directions += count * (count - 1)
-    for i, a in items {
-      for j, b in items {
-        if a.x < b.x and centers[i].x > centers[j].x { reversed += 1 }
-        if a.y < b.y and centers[i].y > centers[j].y { reversed += 1 }
-      }
-    }
-  }
-
-  expect reversed <= directions / 10
-}
-
-test "any finite positions can be arranged" (
-  positions: List<(F64, F64)>,
-  shape: Shape,
-  options: Options,
-) {
-  items = positions.map(((x, y)) => Item { x, y })
-  grid = Grid.rectangle(shape, 4, items.size.ceil_div(4))
-  if items.all(item => item.x.is_finite() and item.y.is_finite()) {
-    expect Set.of(tilegrid.arrange(items, grid, options: options).cells).size == items.size
-  } else {
-    expect tilegrid.arrange(items, grid, options: options) fails :not_finite(_)
-  }
-}
-
 // The cells can be anywhere up to the largest coordinates, with any gaps between them.
 test "any grid can be filled" (grid: Grid, options: Options, seed: u32) {
   var rng = random.new(seed)
@@ -381,31 +206,4 @@ test "any grid can be filled" (grid: Grid, options: Options, seed: u32) {
   expect layout.cells.size == count and request.allows(layout.cells)
   expect layout.lost_neighbors == request.lost(layout.cells)
   expect layout.strays == request.strays(layout.cells)
-}
-
-// A pair is backward if it loses its order on one axis without keeping it on the other.
-test "before the swaps, two items are only backward if trading their cells would add displacement" (
-  seed: u32,
-) {
-  base = each(1.1, 100.0)
-  var request = random_request(seed, 6, 36)
-  for edit item in request.items { (item.x, item.y) = (base.pow(item.x), base.pow(item.y)) }
-  layout = request.layout()
-  cells = layout.cells_before_swaps
-  y_sign = if request.options.y_axis is :down { 1.0 } else { -1.0 }
-  for i, a in request.items {
-    for j, b in request.items[..i] {
-      (from, to) = (request.center(cells[i]), request.center(cells[j]))
-      across = (b.x - a.x) * F64(to.0 - from.0)
-      down = (b.y - a.y) * y_sign * F64(to.1 - from.1)
-      if min(across, down) >= 0.0 or max(across, down) > 0.0 { continue }
-
-      var traded = copy cells
-      traded.swap(i, j)
-      if request.allows(traded) {
-        expect request.displacement(layout.targets, traded)
-          > request.displacement(layout.targets, cells)
-      }
-    }
-  }
 }

@@ -1,5 +1,5 @@
 // Cases of moving one item by hand.
-import tilegrid { Cell, Grid, Item, Layout, Options, Pair, Problem, Shape }
+import tilegrid { Cell, Grid, Item, Layout, Options, Problem, Shape }
 import ./cells { cell_at, columns_of }
 import ./model { Request }
 

@@ -1,7 +1,7 @@
 // Checks that evenness 1 spreads the items over the whole grid, from what a caller can see.
 import random
 import tilegrid { Cell, Grid, Item, Shape }
-import ./scatters { Hubs, Scatter, items_of }
+import ./scatters { Hubs, Scatter, four_clusters, items_of, sheet }
 
 type Form = full | notched | hollow | islands
 
@@ -193,5 +193,53 @@ test "however long a roomy grid is, each quarter of it gets 20% to 30% of the it
   cells = tilegrid.arrange(items_of(edit rng, scatter, count, hubs), grid).cells
   for quarter in quarters {
     expect count * 20 <= cells.count(cell => quarter.has(cell)) * 100 <= count * 30
+  }
+}
+
+// How many of the cells are in each quarter of a grid with an even side.
+fn quarter_counts(cells: [Cell], side: Size) -> List<Int> {
+  List.filled_by(
+    4,
+    quarter => cells.count(cell => cell.column * 2 / side + cell.row * 2 / side * 2 == quarter),
+  )
+}
+
+test "400 items in clusters fill every quarter of a grid with spare cells" {
+  layout = tilegrid.arrange(sheet(400, four_clusters), Grid.rectangle(:square, 22, 22))
+  for count in quarter_counts(layout.cells, 22) { expect 90 <= count <= 110 }
+}
+
+type Huddle = clusters | line | points
+
+test "however items huddle, each quarter of a roomy grid gets 20% to 30% of them" (
+  seed: u32,
+  shape: Shape,
+  huddle: Huddle,
+) {
+  var rng = random.new(seed)
+  side = 2 * rng.between(7, 15)
+  corners = List.filled_by(rng.between(1, 6), _ => (rng.below(9000), rng.below(9000)))
+  var items = sheet(rng.between(100, 180), corners)
+  for i, edit item in items {
+    match huddle {
+      :clusters => {}
+      :line => item.y = item.x
+      :points =>
+        (item.x, item.y) = (F64(corners[i % corners.size].0), F64(corners[i % corners.size].1))
+    }
+  }
+
+  for count in quarter_counts(
+    tilegrid.arrange(items, Grid.rectangle(shape, side, side)).cells,
+    side,
+  ) {
+    expect items.size * 20 <= count * 100 <= items.size * 30
+  }
+}
+
+test "items in a line are spread as widely as any" {
+  items = List.filled_by(each(100..110), i => Item { x: F64(i), y: F64(i) })
+  for count in quarter_counts(tilegrid.arrange(items, Grid.rectangle(:square, 20, 20)).cells, 20) {
+    expect items.size * 20 <= count * 100 <= items.size * 30
   }
 }
