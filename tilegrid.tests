@@ -43,6 +43,14 @@ test "items that can't be placed are refused, with the reason" {
   expect arrange([pinned_to(2, 0), pinned_to(2, 0)], grid) fails :shared_pin(0, 1)
 }
 
+test "too few cells come before a bad item, and that before the first bad pair" {
+  grid = Grid.from_picture(:square, "#.#")
+  items = [pinned_to(1, 0), item_at(1.0, 0.0), item_at(2.0, 0.0)]
+  expect arrange(items, grid, [(0, 0)]) fails :too_few_cells(3, 2)
+  expect arrange(items[..2], grid, [(0, 0)]) fails :pin_not_allowed(0)
+  expect arrange(items[1..], grid, [(1, 1), (0, 5)]) fails :own_neighbor(1)
+}
+
 test "a problem says which items it's about" {
   expect "{Problem.too_few_cells(3, 1)}" == "3 items don't fit in 1 cell"
   expect "{Problem.shared_pin(0, 4)}" == "items 0 and 4 are pinned to the same cell"

@@ -15,6 +15,11 @@ test "a picture with another mark, or a cell that's too far out, is refused" {
   expect Grid.from_picture(:square, "\n".repeat(max_span) + "#") fails :too_large
 }
 
+test "a picture is refused for its first unknown mark, and a tab is one" {
+  expect Grid.from_picture(:square, "#.x\ny##") fails :unknown_mark(Cell { column: 2, row: 0 })
+  expect Grid.from_picture(:square, "#\t#") fails :unknown_mark(Cell { column: 1, row: 0 })
+}
+
 test "the extent reaches the farthest corners" {
   expect Grid.rectangle(:square, 3, 2).extent() == Point { x: 3000, y: 2000 }
   expect Grid.rectangle(:hex_rows, 3, 2).extent() == Point { x: 3500, y: 2020 }

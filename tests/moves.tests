@@ -28,6 +28,16 @@ fn two_apart() -> Request {
   }
 }
 
+// Three items with no groups or neighbors, which fill a row of squares in their own order.
+fn row_of_three(pinned: [Int] = []) -> Request {
+  Request {
+    items: the_row(pinned).items[..3].map(item => Item { ..item, group: none }),
+    grid: Grid.rectangle(:square, 3, 1),
+    neighbors: [],
+    options: Options { evenness: 0.0 },
+  }
+}
+
 test "a moved item trades cells with whoever was there, even if the cost rises" {
   row = the_row()
   arranged = row.layout()
@@ -159,6 +169,32 @@ test "even a move that goes nowhere reports truly on cells that were edited" {
   var edited = row.layout()
   edited.cells.swap(2, 3)
   expect row.move(edited, 0, cell_at(0, 0)) == row.move(row.layout(), 3, cell_at(2, 0))
+}
+
+test "a move checks the item, then the cell, then the item's pin, and then the pin in its way" {
+  row = row_of_three(pinned: [0, 2])
+  layout = row.layout()
+  expect row.move(layout, 3, cell_at(5, 0)) fails :no_such_item(3)
+  expect row.move(layout, 0, cell_at(5, 0)) fails :cell_not_allowed(Cell { column: 5, row: 0 })
+  expect row.move(layout, 0, cell_at(2, 0)) fails :pinned(0)
+  expect row.move(layout, 2, cell_at(0, 0)) fails :pinned(2)
+}
+
+test "an item can be moved without its pin, but the result is then refused with that pin" {
+  pinned = row_of_three(pinned: [0])
+  moved = row_of_three().move(pinned.layout(), 0, cell_at(2, 0))
+  expect columns_of(moved.cells) == [2, 1, 0] and moved.cost == 8_000_000
+  expect pinned.move(moved, 0, cell_at(0, 0)) fails :pin_not_kept(0)
+}
+
+test "a move reports by the neighbors and the prices that it's given" {
+  var row = row_of_three()
+  arranged = row.layout()
+  row.neighbors.push((0, 2))
+  row.options.lost_pair_cost = 7
+  moved = row.move(arranged, 1, cell_at(1, 0))
+  expect moved.cells == arranged.cells and moved.lost_neighbors == [(0, 2)]
+  expect moved.cost == 7 and moved.cost_before_swaps == 0
 }
 
 test "a refused layout says why" {

@@ -97,6 +97,14 @@ test "a level line reaches the top and bottom thirds of a rectangle that has roo
   expect cells.any(cell => cell.row <= top) and cells.any(cell => cell.row >= bottom)
 }
 
+test "a pinned line stays a line though it has room, and its targets are spread all the same" {
+  items = List.filled_by(6, i => Item { x: F64(i), y: 0.0, pin: Cell { column: i, row: 2 } })
+  grid = Grid.rectangle(:square, 7, 5)
+  layout = tilegrid.arrange(items, grid)
+  expect layout.cells == items.filter_map(item => item.pin)
+  expect layout.targets == tilegrid.arrange(level_line(6), grid).targets
+}
+
 test "five items at one point reach all four outer thirds of 21 by 21 hexagons" {
   items = List.filled(5, Item { x: 0.0, y: 0.0 })
   cells = tilegrid.arrange(items, Grid.rectangle(:hex_columns, 21, 21)).cells

@@ -38,6 +38,18 @@ test "an item with no group is never a stray, and joins nothing" {
   expect in_a_row("A - A").strays == [2]
 }
 
+test "the empty name is a group's name like any other" {
+  items = [
+    Item { x: 0.0, y: 0.0, group: "" },
+    Item { x: 1.0, y: 0.0 },
+    Item { x: 2.0, y: 0.0, group: "" },
+  ]
+
+  layout = tilegrid.arrange(items, Grid.rectangle(:square, 3, 1), [], Options { evenness: 0.0 })
+  expect layout.outlines.size == 1 and layout.strays == [2]
+  expect layout.outlines[0].group == "" and layout.outlines[0].rings.size == 2
+}
+
 test "the strays are those of the final cells" {
   layout = in_a_row("A A -", 0, [(0, 2)], [0])
   expect columns_of(layout.cells) == [0, 2, 1] and layout.lost_neighbors.is_empty()
@@ -55,6 +67,15 @@ test "cells are only joined where they share a side" {
 
   expect tilegrid.arrange(items, Grid.rectangle(shape, 2, 2)).strays
     == if shape is :square { [2, 3] } else { [3] }
+}
+
+test "a piece whose ends meet at a corner has one ring, which passes that corner twice" {
+  grid = Grid.from_picture(:square, ".##\n#.#\n###")
+  items = grid.cells.map(pin => Item { x: 0.0, y: 0.0, pin, group: "A" })
+  layout = tilegrid.arrange(items, grid)
+  rings = layout.outlines.flat_map(outline => outline.rings)
+  expect layout.strays.is_empty() and rings.map(ring => ring.size) == [10]
+  expect rings[0].count(point => point.x == 1000 and point.y == 1000) == 2
 }
 
 test "a pair stays lost if joining it would cut a group in two at a higher price" {
