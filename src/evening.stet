@@ -1,26 +1,16 @@
-// Spreads places as evenly as the cells are spread.
+// Spreads places as evenly as the cells are spread, without shuffling them.
 //
-// Seen from any one direction, an even scatter has its nth place where the cells have their nth
-// share. So each round looks from several directions, and moves every place toward where its rank
-// says that it belongs. That's known as sliced optimal transport. It finds evenly spread spots on a
-// grid of any outline, but shuffles close places on the way, so those then have to be untangled.
-import math { pi }
+// Each place first gets a spot, which is one of some evenly spread points, in the right part of the
+// grid. Close places then trade spots until they lie the right way around, and the spots are
+// smoothed. Last, a scatter that this has turned over is righted. Each step has its own module.
 import vectors { vec2 }
 import ./bounds { Bounds, Place }
+import ./measures { axes, breadth, long_axis, shares }
+import ./ordering { by_rank, guided_order, line_up, ranking, ranks }
+import ./rounds { run_rounds }
 import ./shapes { Point, cell_width }
 import ./smoothing { smooth }
 import ./untangling { is_turned_over, snap, untangle }
-
-const axes: List<Place> = [vec2(1.0, 0.0), vec2(0.0, 1.0)]
-
-// Each round uses one fan of evenly spaced directions. The fans take turns, since a single one lets
-// places settle along a line that looks even from all of its directions.
-const fan_count = 4
-const fan_size = 8
-const direction_count = fan_count * fan_size
-
-// More rounds, or longer moves, gain little evenness and start to shuffle neighbors.
-const round_count = 32
 
 // The rounds can't see across a grid that's many times as long as it's wide, since a direction
 // that's only slightly askew already ranks the places by how far along it they are.
@@ -132,11 +122,6 @@ fn reorder(edit spots: List<Place>, guides: [Place], axis: Place) {
   line_up(edit spots, guided_order(guides, spots, axis), axis, stops)
 }
 
-// Returns the indexes in the guides' order along an axis, or where those tie, in the spots'.
-fn guided_order(guides: [Place], spots: [Place], axis: Place) -> List<Int> {
-  ranking(spots.map(spot => spot.dot(axis))).sorted_by(i => guides[i].dot(axis))
-}
-
 // How many evenly spread spots fit across the grid.
 fn depth_of(spot_count: Size, centers: [Place], across: Place) -> F64 {
   2.0 * breadth_of_cells(centers, across) / spacing(spot_count, centers.size)
@@ -145,14 +130,6 @@ fn depth_of(spot_count: Size, centers: [Place], across: Place) -> F64 {
 // How far apart evenly spread spots are.
 fn spacing(spot_count: Size, cell_count: Size) -> F64 {
   F64(cell_width) * (F64(cell_count) / F64(spot_count)).sqrt()
-}
-
-// Replaces each coordinate with its rank along its axis.
-pub fn ranks(places: [Place]) -> List<Place> {
-  steps = List.filled_by(places.size, rank => F64(rank))
-  xs = by_rank(places.map(place => place.x), steps)
-  ys = by_rank(places.map(place => place.y), steps)
-  List.filled_by(places.size, i => vec2(xs[i], ys[i]))
 }
 
 // Moves the outermost 3% on each side in to the edge of the rest, so that they don't set the scale.
@@ -186,13 +163,6 @@ fn find_spots(places: [Place], centers: [Place], rectangle: Point?) -> List<Plac
   evened
 }
 
-// Moves the spots along a direction, so that the nth of them in the order is at the nth stop.
-fn line_up(edit spots: List<Place>, order: [Int], direction: Place, stops: [F64]) {
-  for rank, i in order {
-    spots[i] += direction.scale(stops[rank] - spots[i].dot(direction))
-  }
-}
-
 // Runs the rounds. A grid that's too long for them is widened while they run, unless that would
 // scatter a line of separate spots that has no room to be two.
 fn spread(edit spots: List<Place>, centers: [Place], rectangle: Point?) {
@@ -212,24 +182,6 @@ fn spread(edit spots: List<Place>, centers: [Place], rectangle: Point?) {
 
 fn widened(places: [Place], direction: Place, factor: F64) -> List<Place> {
   places.map(place => place + direction.scale(place.dot(direction) * (factor - 1.0)))
-}
-
-fn run_rounds(edit evened: List<Place>, centers: [Place]) {
-  directions = List.filled_by(direction_count, direction_at)
-  goals = directions.map(direction => shares(centers, direction, evened.size))
-  for round in 0..round_count {
-    var moves = List.filled(evened.size, vec2(0.0, 0.0))
-    for at in round % fan_count..direction_count by fan_count {
-      direction = directions[at]
-      depths = evened.map(place => place.dot(direction))
-      for rank, i in ranking(depths) { moves[i] += direction.scale(goals[at][rank] - depths[i]) }
-    }
-
-    cancel_spin(evened, edit moves)
-
-    // On average, a direction sees half of the move that's needed.
-    for i, edit place in evened { place += moves[i].scale(2.0 / F64(fan_size)) }
-  }
 }
 
 // The rounds can leave spots in a line, since every direction sees those in the same order, and
@@ -267,88 +219,7 @@ fn fits_two_lines(spot_count: Size, centers: [Place], rectangle: Point?, across:
   if is_level { spot_count * size.y >= 4 * size.x } else { spot_count * size.x >= 4 * size.y }
 }
 
-// How far apart the means of the places' two halves are, along a direction.
-fn breadth(places: [Place], direction: Place) -> F64 {
-  halves = shares(places, direction, 2)
-  halves[1] - halves[0]
-}
-
 // A cell has a breadth of its own, even where the centers are all in one row.
 fn breadth_of_cells(centers: [Place], direction: Place) -> F64 {
   max(breadth(centers, direction), F64(cell_width) / 2.0)
-}
-
-// Returns the direction in which the places are spread the most.
-fn long_axis(places: [Place]) -> Place {
-  middle = middle_of(places)
-  offsets = places.map(place => place - middle)
-  slant = offsets.sum(offset => 2.0 * offset.x * offset.y)
-  angle = slant.atan2(offsets.sum(offset => offset.x * offset.x - offset.y * offset.y)) / 2.0
-  vec2(angle.cos(), angle.sin())
-}
-
-fn middle_of(places: [Place]) -> Place {
-  var middle = vec2(0.0, 0.0)
-  for place in places { middle += place.scale(1.0 / F64(places.size)) }
-  middle
-}
-
-// Takes out the part of the moves that would turn the whole scatter about its middle. Each fan is a
-// little past the last one, and would otherwise drag a small scatter around with it.
-fn cancel_spin(places: [Place], edit moves: List<Place>) {
-  middle = middle_of(places)
-
-  // How each place would move if the scatter turned. None does if they're all at the middle.
-  tangents = places.map(place => vec2(middle.y - place.y, place.x - middle.x))
-  inertia = tangents.sum(tangent => tangent.length_squared())
-  if inertia == 0.0 { return }
-
-  var spin = 0.0
-  for i, tangent in tangents { spin += tangent.dot(moves[i]) / inertia }
-  for i, tangent in tangents { moves[i] -= tangent.scale(spin) }
-}
-
-// None of the directions is along an axis, where a scatter in rows or columns would be all ties.
-fn direction_at(index: Int) -> Place {
-  angle = (F64(index) + 0.5) * pi / F64(direction_count)
-  vec2(angle.cos(), angle.sin())
-}
-
-// Splits the centers into equal shares along a direction, and returns the mean of each. A center
-// that straddles two shares counts toward both, in proportion.
-fn shares(centers: [Place], direction: Place, count: Size) -> List<F64> {
-  var depths = centers.map(center => center.dot(direction))
-  depths.sort_by(depth => depth)
-  List.filled_by(count, share => {
-    // On this scale a center is `count` long, so that every share starts at a whole number.
-    (start, end) = (share * depths.size, (share + 1) * depths.size)
-    var mean = 0.0
-    for at in start / count..end.ceil_div(count) {
-      overlap = min(end, (at + 1) * count) - max(start, at * count)
-      mean += depths[at] * (F64(overlap) / F64(depths.size))
-    }
-
-    mean
-  })
-}
-
-// Returns the indexes of the values, from the least value to the greatest.
-fn ranking(values: [F64]) -> List<Int> {
-  List.filled_by(values.size, i => i).sorted_by(i => values[i])
-}
-
-// Replaces the nth least value with the nth goal. Equal values get the mean of their goals.
-fn by_rank(values: [F64], goals: [F64]) -> List<F64> {
-  var replaced = List.filled(values.size, 0.0), rank = 0
-  order = ranking(values)
-  while rank < order.size {
-    decreases order.size - rank
-
-    ties = 1 + order[rank + 1..].partition_point(i => values[i] == values[order[rank]])
-    mean = goals[rank..rank + ties].sum() / F64(ties)
-    for i in order[rank..rank + ties] { replaced[i] = mean }
-    rank += ties
-  }
-
-  replaced
 }

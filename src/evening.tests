@@ -38,18 +38,3 @@ test "places keep out of a quarter that the grid lacks" {
   centers = lattice(10).filter(center => center.x < 5000.0 or center.y < 5000.0)
   expect even_out(lattice(8), centers)[..63].all(place => place.x < 5500.0 or place.y < 5500.0)
 }
-
-test "canceling the spin leaves a shift and a spread as they were" {
-  var moves: List<Place> = [vec2(-1.0, 2.0), vec2(1.0, 8.0)]
-  cancel_spin([vec2(0.0, 0.0), vec2(2.0, 0.0)], edit moves)
-  expect moves == [vec2(-1.0, 5.0), vec2(1.0, 5.0)]
-}
-
-test "a center that straddles two shares counts toward both" {
-  centers = [vec2(6.0, 0.0), vec2(0.0, 0.0), vec2(3.0, 0.0)]
-  expect shares(centers, vec2(1.0, 0.0), 2) == [1.0, 5.0]
-}
-
-test "equal values stay equal, and zero has no sign" {
-  expect by_rank([5.0, 0.0, -0.0, -1.0], [10.0, 20.0, 30.0, 40.0]) == [40.0, 25.0, 25.0, 10.0]
-}

@@ -4,7 +4,7 @@
 // different positions can share a target, or one coordinate of it, and be as cheap either way
 // around.
 import ./bounds { Place, place_of }
-import ./evening { ranks }
+import ./ordering { ranks }
 import ./shapes { Point }
 
 // Trades the seats of any two items that are the wrong way around, wherever that costs nothing.
