@@ -5,12 +5,13 @@
 // smoothed. Last, a scatter that this has turned over is righted. Each step has its own module.
 import vectors { vec2 }
 import ./bounds { Bounds, Place }
+import ./fields { Field }
 import ./measures { axes, breadth, long_axis, shares }
 import ./ordering { by_rank, guided_order, line_up, ranking, ranks }
 import ./rounds { run_rounds }
-import ./shapes { Point, cell_width }
 import ./smoothing { smooth }
-import ./untangling { is_turned_over, snap, untangle }
+import ./untangling { snap, untangle }
+import ./upright { keep_upright }
 
 // The rounds can't see across a grid that's many times as long as it's wide, since a direction
 // that's only slightly askew already ranks the places by how far along it they are.
@@ -32,79 +33,52 @@ const handful = 5.0
 const reach_from_center = 0.49
 const reach_from_spot = 0.75
 
-// It takes a matching to check whether a scatter is turned over. One that's larger than this hardly
-// ever is, and nor is one that's this many spots deep on both axes.
-const most_checked = 256
-const unchecked_depth = 5.0
-
-// The places can be on any scale. The centers and the result are in a Point's units, and so is the
-// size of the rectangle that the cells fill, if they do.
-pub fn even_out(places: [Place], centers: [Place], rectangle: Point? = none) -> List<Place> {
-  require 0 < places.size <= centers.size
+// The places can be on any scale, and the result is in the field's units.
+pub fn even_out(places: [Place], field: Field) -> List<Place> {
+  require 0 < places.size <= field.centers.size
   claim result.size == places.size
 
-  var spots = find_spots(places, centers, rectangle)
-  is_full = places.size == centers.size
-  if is_full { snap(edit spots, centers) }
+  var spots = find_spots(places, field)
+  is_full = places.size == field.centers.size
+  if is_full { snap(edit spots, field.centers) }
 
   // The guides say which way each place lies from the others. Ranks tell close places apart however
   // tight their cluster is, and the places themselves show which gaps are the wide ones.
-  room = Bounds.of(centers)
+  room = Bounds.of(field.centers)
   ranked = room.stretch(ranks(places))
   stretched = room.stretch(pull_in_outliers(places))
   guides = List.filled_by(places.size, i => ranked[i].mix(stretched[i], 0.5))
-  untangle_both_axes(edit spots, guides, centers)
+  untangle_both_axes(edit spots, guides, field)
 
   reach = if is_full { reach_from_center } else { reach_from_spot }
-  smoothed = smooth(ranked, spots, reach * spacing(places.size, centers.size))
-  if rectangle is none { smoothed } else { keep_upright(smoothed, ranked, centers) }
-}
-
-// If the spots would turn the scatter over, moves them toward evenly spaced ones that keep its
-// order on both axes. Those may leave corners empty, so short moves are tried first. The grid has
-// to be a rectangle, or they could lie in its gaps.
-fn keep_upright(spots: [Place], guides: [Place], centers: [Place]) -> List<Place> {
-  claim result.size == spots.size
-
-  is_deep = axes.all(axis => depth_of(spots.size, centers, axis) >= unchecked_depth)
-  if is_deep or spots.size > most_checked or not is_turned_over(spots, guides, centers) {
-    return spots
-  }
-
-  var ordered = copy spots
-  for axis in axes {
-    order = guided_order(guides, spots, axis)
-    line_up(edit ordered, order, axis, shares(centers, axis, spots.size))
-  }
-
-  for part in [0.125, 0.25, 0.5, 1.0] {
-    moved = List.filled_by(spots.size, i => spots[i].mix(ordered[i], part))
-    if not is_turned_over(moved, guides, centers) { return moved }
-  }
-
-  spots
+  smoothed = smooth(ranked, spots, reach * field.spacing(places.size))
+  keep_upright(smoothed, ranked, field)
 }
 
 // On a long grid with few spots, the gaps along it dwarf those across it. Untangling would just
 // sort the spots along the grid, and leave each place on whichever side its spot happened to be.
 // So such a grid is shortened while it runs.
-fn untangle_both_axes(edit spots: List<Place>, guides: [Place], centers: [Place]) {
-  is_wide = breadth(centers, axes[0]) >= breadth(centers, axes[1])
+fn untangle_both_axes(edit spots: List<Place>, guides: [Place], field: Field) {
+  is_wide = breadth(field.centers, axes[0]) >= breadth(field.centers, axes[1])
   (along, across) = if is_wide { (axes[0], axes[1]) } else { (axes[1], axes[0]) }
-  elongation = breadth(centers, along) / breadth_of_cells(centers, across)
-  depth = depth_of(spots.size, centers, across)
+  elongation = breadth(field.centers, along) / field.breadth_of_cells(across)
+  depth = field.depth(spots.size, across)
   if elongation <= max_elongation or depth >= least_depth {
-    untangle(edit spots, guides, Bounds.of(centers))
+    untangle(edit spots, guides, Bounds.of(field.centers))
     return
   }
 
   factor = max(1.0 / elongation, (depth / least_depth).powi(2))
   spots = widened(spots, along, factor)
-  untangle(edit spots, widened(guides, along, factor), Bounds.of(widened(centers, along, factor)))
+  untangle(
+    edit spots,
+    widened(guides, along, factor),
+    Bounds.of(widened(field.centers, along, factor)),
+  )
   spots = widened(spots, along, 1.0 / factor)
 
   // On a full grid, the spots have to stay on the centers.
-  if spots.size == centers.size { return }
+  if spots.size == field.centers.size { return }
 
   // Shortening gave up some of the order along the grid, so this puts it back.
   reorder(edit spots, guides, along)
@@ -122,16 +96,6 @@ fn reorder(edit spots: List<Place>, guides: [Place], axis: Place) {
   line_up(edit spots, guided_order(guides, spots, axis), axis, stops)
 }
 
-// How many evenly spread spots fit across the grid.
-fn depth_of(spot_count: Size, centers: [Place], across: Place) -> F64 {
-  2.0 * breadth_of_cells(centers, across) / spacing(spot_count, centers.size)
-}
-
-// How far apart evenly spread spots are.
-fn spacing(spot_count: Size, cell_count: Size) -> F64 {
-  F64(cell_width) * (F64(cell_count) / F64(spot_count)).sqrt()
-}
-
 // Moves the outermost 3% on each side in to the edge of the rest, so that they don't set the scale.
 fn pull_in_outliers(places: [Place]) -> List<Place> {
   xs = places.map(place => place.x).sorted_by(x => x)
@@ -142,21 +106,21 @@ fn pull_in_outliers(places: [Place]) -> List<Place> {
 }
 
 // Returns a spot for each place, which is in the right part of the grid.
-fn find_spots(places: [Place], centers: [Place], rectangle: Point?) -> List<Place> {
+fn find_spots(places: [Place], field: Field) -> List<Place> {
   claim result.size == places.size
 
   // The first step only compares coordinates, so a far outlier can't squash the rest together.
-  xs = by_rank(places.map(place => place.x), shares(centers, vec2(1.0, 0.0), places.size))
-  ys = by_rank(places.map(place => place.y), shares(centers, vec2(0.0, 1.0), places.size))
+  xs = by_rank(places.map(place => place.x), shares(field.centers, vec2(1.0, 0.0), places.size))
+  ys = by_rank(places.map(place => place.y), shares(field.centers, vec2(0.0, 1.0), places.size))
   var evened = List.filled_by(places.size, i => vec2(xs[i], ys[i]))
-  spread(edit evened, centers, rectangle)
-  if break_up_line(edit evened, centers, rectangle) { spread(edit evened, centers, rectangle) }
+  spread(edit evened, field)
+  if break_up_line(edit evened, field) { spread(edit evened, field) }
 
   // On a very long grid, the rounds can still leave a few spots huddled on one axis.
   for axis in axes {
-    if is_needless_line(evened, centers, rectangle, axis) {
+    if is_needless_line(evened, field, axis) {
       order = ranking(evened.map(spot => spot.dot(axis)))
-      line_up(edit evened, order, axis, shares(centers, axis, evened.size))
+      line_up(edit evened, order, axis, shares(field.centers, axis, evened.size))
     }
   }
 
@@ -165,18 +129,18 @@ fn find_spots(places: [Place], centers: [Place], rectangle: Point?) -> List<Plac
 
 // Runs the rounds. A grid that's too long for them is widened while they run, unless that would
 // scatter a line of separate spots that has no room to be two.
-fn spread(edit spots: List<Place>, centers: [Place], rectangle: Point?) {
+fn spread(edit spots: List<Place>, field: Field) {
   // A sum of floats depends on their order, and a layout mustn't depend on the order of the cells.
-  along = long_axis(centers.sorted_by(center => (center.y, center.x)))
+  along = long_axis(field.centers.sorted_by(center => (center.y, center.x)))
   across = vec2(-along.y, along.x)
-  elongation = breadth(centers, along) / breadth_of_cells(centers, across)
-  keeps_line = is_line(spots, centers, across)
-    and not fits_two_lines(spots.size, centers, rectangle, across)
+  elongation = breadth(field.centers, along) / field.breadth_of_cells(across)
+  keeps_line = is_line(spots, field, across)
+    and not fits_two_lines(spots.size, field, across)
     and spots.all(spot => spots.count(other => other == spot) == 1)
   factor = if keeps_line { 1.0 } else { max(1.0, elongation / max_elongation) }
 
   spots = widened(spots, across, factor)
-  run_rounds(edit spots, widened(centers, across, factor))
+  run_rounds(edit spots, widened(field.centers, across, factor))
   spots = widened(spots, across, 1.0 / factor)
 }
 
@@ -187,12 +151,12 @@ fn widened(places: [Place], direction: Place, factor: F64) -> List<Place> {
 // The rounds can leave spots in a line, since every direction sees those in the same order, and
 // their pulls to either side cancel. If so, and the grid is wide enough for two lines, this deals
 // the spots to its two sides in turn, and returns true.
-fn break_up_line(edit spots: List<Place>, centers: [Place], rectangle: Point?) -> Bool {
+fn break_up_line(edit spots: List<Place>, field: Field) -> Bool {
   along = long_axis(spots)
   across = vec2(-along.y, along.x)
-  if not is_needless_line(spots, centers, rectangle, across) { return false }
+  if not is_needless_line(spots, field, across) { return false }
 
-  goals = shares(centers, across, 2)
+  goals = shares(field.centers, across, 2)
   for rank, i in ranking(spots.map(spot => spot.dot(along))) {
     spots[i] += across.scale(goals[rank % 2] - spots[i].dot(across))
   }
@@ -200,26 +164,21 @@ fn break_up_line(edit spots: List<Place>, centers: [Place], rectangle: Point?) -
   true
 }
 
-fn is_needless_line(spots: [Place], centers: [Place], rectangle: Point?, across: Place) -> Bool {
+fn is_needless_line(spots: [Place], field: Field, across: Place) -> Bool {
   spots.size > longest_kept_line
-    and is_line(spots, centers, across)
-    and fits_two_lines(spots.size, centers, rectangle, across)
+    and is_line(spots, field, across)
+    and fits_two_lines(spots.size, field, across)
 }
 
-fn is_line(spots: [Place], centers: [Place], across: Place) -> Bool {
-  breadth(spots, across) < breadth(centers, across) * least_breadth
+fn is_line(spots: [Place], field: Field, across: Place) -> Bool {
+  breadth(spots, across) < breadth(field.centers, across) * least_breadth
 }
 
 // The centers only give an estimate, which runs low for hexagons or an odd number of rows. So a
 // rectangle also has README.md's exact rule.
-fn fits_two_lines(spot_count: Size, centers: [Place], rectangle: Point?, across: Place) -> Bool {
-  if breadth(centers, across) >= spacing(spot_count, centers.size) { return true }
-  size = rectangle else return false
+fn fits_two_lines(spot_count: Size, field: Field, across: Place) -> Bool {
+  if breadth(field.centers, across) >= field.spacing(spot_count) { return true }
+  :rectangle(size) = field.footprint else return false
   is_level = across.y.abs() >= across.x.abs()
   if is_level { spot_count * size.y >= 4 * size.x } else { spot_count * size.x >= 4 * size.y }
-}
-
-// A cell has a breadth of its own, even where the centers are all in one row.
-fn breadth_of_cells(centers: [Place], direction: Place) -> F64 {
-  max(breadth(centers, direction), F64(cell_width) / 2.0)
 }

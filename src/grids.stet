@@ -103,11 +103,22 @@ internal fn Grid.margin(self) -> Point {
   }
 }
 
-// Returns the grid's extent without its margin, if its cells fill a block of columns and rows.
-internal fn Grid.rectangle_size(self) -> Point? {
+// A grid is a rectangle if its cells fill a block of columns and rows. The size is then its extent
+// without its margin.
+pub type Footprint = rectangle(size: Point) | irregular
+
+internal fn Grid.footprint(self) -> Footprint {
   cells = @cells.keys()
   (columns, rows) = (cells.map(cell => cell.column), cells.map(cell => cell.row))
-  column_count = (try columns.max()) - (try columns.min()) + 1
-  row_count = (try rows.max()) - (try rows.min()) + 1
-  if cells.size == column_count * row_count { @extent().seen_from(@margin()) } else { none }
+  if span_of(columns) is some(width)
+      and span_of(rows) is some(height)
+      and cells.size == width * height {
+    :rectangle(@extent().seen_from(@margin()))
+  } else {
+    :irregular
+  }
+}
+
+fn span_of(coordinates: [Coordinate]) -> Int? {
+  (try coordinates.max()) - (try coordinates.min()) + 1
 }

@@ -4,6 +4,7 @@ import ./bounds {
   Bounds, Place, are_finite, have_finite_gaps, keep_their_order, place_of, stretching_keeps_order,
 }
 import ./evening { even_out }
+import ./fields { Field }
 import ./geometry { center_of }
 import ./grids { Grid }
 import ./placements { Item }
@@ -50,8 +51,7 @@ pub fn find_targets(items: [Item], grid: Grid, y_axis: YAxis, evenness: Evenness
     or are_shifted(
       aim(
         positions_of(items, y_axis),
-        centers_of(grid, grid.margin()),
-        grid.rectangle_size(),
+        Field { centers: centers_of(grid, grid.margin()), footprint: grid.footprint() },
         evenness,
       ),
       grid.margin(),
@@ -68,18 +68,18 @@ pub fn find_targets(items: [Item], grid: Grid, y_axis: YAxis, evenness: Evenness
   margin = grid.margin()
   centers = grid.cells.keys().map(cell => place_of(grid.shape.center(cell).seen_from(margin)))
   prove identical(centers, centers_of(grid, margin))
-  aim(positions, centers, grid.rectangle_size(), evenness)
+  aim(positions, Field { centers, footprint: grid.footprint() }, evenness)
     .map(at => Point { x: at.x + margin.x, y: at.y + margin.y })
 }
 
-fn aim(positions: [Place], centers: [Place], rectangle: Point?, evenness: Evenness) -> List<Point> {
-  require 0 < positions.size <= centers.size
+fn aim(positions: [Place], field: Field, evenness: Evenness) -> List<Point> {
+  require 0 < positions.size <= field.centers.size
   proved require are_finite(positions)
-  proved require every center in centers { 0.0 <= center.x <= 1e9 and 0.0 <= center.y <= 1e9 }
+  proved require every center in field.centers { 0.0 <= center.x <= 1e9 and 0.0 <= center.y <= 1e9 }
   claim result.size == positions.size
 
   // A target is `evenness` of the way from the stretched position to the evened one.
-  spec bounds = Bounds.of(centers)
+  spec bounds = Bounds.of(field.centers)
   spec scatter = Bounds.of(positions)
   claim if evenness == 0.0 {
     every i, position in positions {
@@ -88,19 +88,12 @@ fn aim(positions: [Place], centers: [Place], rectangle: Point?, evenness: Evenne
   }
 
   claim if evenness != 0.0 {
-    are_between(
-      bounds,
-      scatter,
-      positions,
-      even_out(positions, centers, rectangle),
-      evenness,
-      result,
-    )
+    are_between(bounds, scatter, positions, even_out(positions, field), evenness, result)
   }
 
   claim if evenness == 0.0 and have_finite_gaps(positions) { keep_their_order(positions, result) }
 
-  room = Bounds.of(centers)
+  room = Bounds.of(field.centers)
   stretched = room.stretch(positions)
   if evenness == 0.0 {
     targets = stretched.map(place => room.nearest_point(place))
@@ -111,7 +104,7 @@ fn aim(positions: [Place], centers: [Place], rectangle: Point?, evenness: Evenne
     return targets
   }
 
-  evened = even_out(positions, centers, rectangle)
+  evened = even_out(positions, field)
   List.filled_by(positions.size, i => {
     room.nearest_point(stretched[i].scale(1.0 - evenness) + evened[i].scale(evenness))
   })

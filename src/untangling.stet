@@ -28,26 +28,6 @@ pub fn untangle(edit spots: List<Place>, guides: [Place], room: Bounds) {
   }
 }
 
-// Whether the centers that the spots would get have more pairs against the guides' order than with
-// it, on either axis.
-pub fn is_turned_over(spots: [Place], guides: [Place], centers: [Place]) -> Bool {
-  require guides.size == spots.size
-
-  // The order of the seats decides ties, and a layout mustn't depend on the order of the cells.
-  room = Bounds.of(centers)
-  seats = centers.map(center => room.nearest_point(center)).sorted_by(seat => (seat.y, seat.x))
-  taken = cheapest_matching(spots.map(spot => room.nearest_point(spot)), seats).seats
-  var across = 0, down = 0
-  for i, a in guides {
-    for j, b in guides {
-      if a.x < b.x { across += (seats[taken[j]].x - seats[taken[i]].x).sign() }
-      if a.y < b.y { down += (seats[taken[j]].y - seats[taken[i]].y).sign() }
-    }
-  }
-
-  across < 0 or down < 0
-}
-
 // Moves each spot to a center of its own, in the same part of the grid.
 pub fn snap(edit spots: List<Place>, centers: [Place]) {
   require centers.size == spots.size
