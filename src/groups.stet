@@ -1,8 +1,8 @@
 // Finds the strays, which are the items that lie outside their group's main piece.
 part proofs/groups
 
-import ./pieces { Pieces, a_trade_moves_two_cells, after_trade, is_in_main_piece, outside_count }
-import ./placements { Item, are_distinct }
+import ./pieces { Pieces, is_in_main_piece, outside_count }
+import ./placements { Item, a_trade_moves_two_cells, after_trade, are_distinct }
 import ./shapes { Cell, Shape }
 
 // The cells of a group's items, in the order of those items.

@@ -1,7 +1,6 @@
 // Moves one item by hand, whatever that does to the cost.
 import ./grids { Grid }
-import ./pieces { after_trade }
-import ./placements { Item, are_distinct, is_placement }
+import ./placements { Item, after_trade, are_distinct, is_placement }
 import ./problems { Problem }
 import ./shapes { Cell }
 

@@ -3,7 +3,7 @@ part proofs/pieces
 
 import ./cuts { Cuts, a_branch_hangs_by_its_cut }
 import ./geometry { are_touching, touching_is_mutual }
-import ./placements { are_distinct }
+import ./placements { a_trade_moves_two_cells, after_trade, are_distinct }
 import ./shapes { Cell, Shape, sides_lead_to_touching_cells }
 
 pub spec data Walk { cells: List<Cell> }
@@ -217,7 +217,7 @@ pub fn Pieces.stray_count(self) -> Size {
 pub fn Pieces.trade(edit self, a: Cell, b: Cell) {
   claim @shape == old @shape, @region == after_trade(old @region, a, b)
 
-  region = @region.map(cell => traded(cell, a, b))
+  region = @region.map(cell => if cell == a { b } else if cell == b { a } else { cell })
 
   // A trade inside the region leaves the same pieces, but it could decide a tie.
   if @piece_of.has(a) and @piece_of.has(b) and @runner_up < @main.size {
@@ -302,12 +302,4 @@ fn Pieces.remnants_around(self, cell: Cell, gone: Cell) -> List<Remnant> {
   }
 
   around
-}
-
-pub spec fn after_trade(cells: [Cell], a: Cell, b: Cell) -> [Cell] {
-  cells.map(cell => traded(cell, a, b))
-}
-
-fn traded(cell: Cell, a: Cell, b: Cell) -> Cell {
-  if cell == a { b } else if cell == b { a } else { cell }
 }

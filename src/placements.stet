@@ -20,6 +20,12 @@ pub spec fn are_distinct(cells: [Cell]) -> Bool {
   }
 }
 
+// Whoever was in either of the two cells is now in the other, and nobody else has moved. A swap and
+// a move by hand are both trades. No code shares this, so one slip can't change both.
+pub spec fn after_trade(cells: [Cell], a: Cell, b: Cell) -> [Cell] {
+  cells.map(cell => if cell == a { b } else if cell == b { a } else { cell })
+}
+
 // The total of the squared distances from each item's target to the center of its cell.
 pub spec fn displacement(shape: Shape, targets: [Point], cells: [Cell]) -> Int {
   range_list(0, min(targets.size, cells.size))
@@ -30,4 +36,11 @@ pub spec fn displacement(shape: Shape, targets: [Point], cells: [Cell]) -> Int {
 pub fn open_cells(items: [Item], grid: Grid) -> List<Cell> {
   pinned = Set.of(items.filter_map(item => item.pin))
   grid.cells.keys().filter(cell => not pinned.has(cell)).sorted_by(cell => (cell.row, cell.column))
+}
+
+internal proof fn a_trade_moves_two_cells(cells: [Cell], a: Cell, b: Cell) {
+  spec after = after_trade(cells, a, b)
+  claim after.size == cells.size, after_trade(after, a, b) == cells
+  claim if are_distinct(cells) { are_distinct(after) }
+  claim if not cells.has(a) and not cells.has(b) { after == cells }
 }

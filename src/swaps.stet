@@ -6,8 +6,7 @@ import ./geometry { are_touching }
 import ./grids { Grid }
 import ./groups { Groups, a_region_has_its_members, is_stray }
 import ./neighbors { Pair, are_apart, is_lost }
-import ./pieces { a_trade_moves_two_cells, after_trade }
-import ./placements { Item, are_distinct, is_placement }
+import ./placements { Item, a_trade_moves_two_cells, after_trade, are_distinct, is_placement }
 import ./shapes { Cell, Shape, sides_lead_to_touching_cells }
 
 // A placement that can also say who holds a cell. Its groups are only kept up to date if strays
@@ -28,14 +27,6 @@ spec fn Board.is_valid(self, items: [Item], grid: Grid, costs: Costs) -> Bool {
     and (costs.stray_cost == 0 or @groups.cells == @cells)
     and (every item, cell in @cells { @holders.get(cell) == item })
     and every cell, item in @holders { item < @cells.size and @cells[item] == cell }
-}
-
-// The cells after an item moves to one, and whoever held that takes the item's old cell.
-spec fn after_swap(cells: [Cell], mover: Int, to: Cell) -> [Cell] {
-  require 0 <= mover < cells.size
-
-  moved = cells.with_item_at(mover, to)
-  if cells.find(to) is some(holder) { moved.with_item_at(holder, cells[mover]) } else { moved }
 }
 
 // One swap leads from `before` to `after`, and it puts one item of the pair beside the other.
@@ -86,7 +77,7 @@ spec fn moves_beside(
     and 0 <= mover < before.size
     and 0 <= partner < before.size
     and are_touching(shape, before[partner], after[mover])
-    and after == after_swap(before, mover, after[mover])
+    and after == after_trade(before, before[mover], after[mover])
 }
 
 // The swap keeps the rules of placement, and lowers the cost.
@@ -101,8 +92,8 @@ spec fn is_good_swap(
   opaque
 
   0 <= mover < cells.size
-    and is_placement(items, grid, after_swap(cells, mover, to))
-    and costs.stated(after_swap(cells, mover, to)) < costs.stated(cells)
+    and is_placement(items, grid, after_trade(cells, cells[mover], to))
+    and costs.stated(after_trade(cells, cells[mover], to)) < costs.stated(cells)
 }
 
 // No good swap takes the mover to a cell beside its partner.
@@ -361,12 +352,12 @@ fn Board.try_swap(
   claim @is_valid(items, grid, costs)
   claim if result { costs.stated(@cells) < costs.stated(old @cells) } else { @cells == old @cells }
   claim result == is_good_swap(items, grid, costs, old @cells, mover, to)
-  claim if result { @cells == after_swap(old @cells, mover, to) }
+  claim if result { @cells == after_trade(old @cells, (old @cells)[mover], to) }
 
   if (@least_rise(items, grid, costs, mover, to) else return false) >= 0 { return false }
 
   from = @cells[mover]
-  proof a_swap_is_a_trade(self, items, grid, costs, mover, to)
+  proof a_swap_moves_two_items(self, items, grid, costs, mover, to)
   proof a_trade_moves_two_cells(@cells, from, to)
   if costs.stray_cost > 0 {
     (first, second) = (items[mover].group, @group_at(items, to))
@@ -390,7 +381,7 @@ fn Board.try_swap(
 
   @cells[mover] = to
   @holders[to] = mover
-  prove @cells == after_swap(old @cells, mover, to)
+  prove @cells == after_trade(old @cells, (old @cells)[mover], to)
   true
 }
 
@@ -406,7 +397,7 @@ fn Board.least_rise(
 ) -> i128? {
   proved require @is_valid(items, grid, costs), mover < items.size
 
-  spec after = after_swap(old @cells, mover, to)
+  spec after = after_trade(old @cells, (old @cells)[mover], to)
   claim identical(self, old self)
   claim if result is none {
     not is_good_swap(items, grid, costs, @cells, mover, to)
@@ -419,7 +410,7 @@ fn Board.least_rise(
     least == costs.stated(after) - costs.stated(@cells)
   }
 
-  proof a_swap_is_a_trade(self, items, grid, costs, mover, to)
+  proof a_swap_moves_two_items(self, items, grid, costs, mover, to)
   if items[mover].pin is not none or not grid.cells.has(to) { return none }
   if @holders.get(to) is some(other) and items[other].pin is not none { return none }
 
@@ -432,9 +423,10 @@ fn Board.least_rise(
 
 // Prices a swap by making it, and then takes it back.
 fn Board.rise_without_strays(edit self, costs: Costs, mover: Size, to: Cell) -> i128 {
-  proved require mover < @cells.size, @holders.get(to) == @cells.find(to)
+  proved require mover < @cells.size, are_distinct(@cells), @holders.get(to) == @cells.find(to)
   claim identical(self, old self)
-  claim result == costs.without_strays(after_swap(@cells, mover, to)) - costs.without_strays(@cells)
+  claim result
+    == costs.without_strays(after_trade(@cells, @cells[mover], to)) - costs.without_strays(@cells)
 
   from = @cells[mover]
   var rise = costs.move(edit @cells, mover, to)

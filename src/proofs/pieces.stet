@@ -351,13 +351,6 @@ proof fn small_pieces_leave_strays(shape: Shape, region: [Cell], most: Int) {
   }
 }
 
-internal proof fn a_trade_moves_two_cells(cells: [Cell], a: Cell, b: Cell) {
-  spec after = after_trade(cells, a, b)
-  claim after.size == cells.size, after_trade(after, a, b) == cells
-  claim if are_distinct(cells) { are_distinct(after) }
-  claim if not cells.has(a) and not cells.has(b) { after == cells }
-}
-
 proof fn the_order_changes_no_piece(pieces: Pieces, a: Cell, b: Cell) {
   require pieces.region.has(a) == pieces.region.has(b)
 

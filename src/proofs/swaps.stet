@@ -1,7 +1,7 @@
-// Why a swap is a trade of two cells, and why a settled board has no swap left to make.
+// Why a swap moves two items at most, and why a settled board has no swap left to make.
 part of swaps
 
-proof fn a_swap_is_a_trade(
+proof fn a_swap_moves_two_items(
   board: Board,
   items: [Item],
   grid: Grid,
@@ -11,9 +11,16 @@ proof fn a_swap_is_a_trade(
 ) {
   require board.is_valid(items, grid, costs), 0 <= mover < items.size
 
-  spec after = after_swap(board.cells, mover, to)
+  spec after = after_trade(board.cells, board.cells[mover], to)
+  spec moved = board.cells.with_item_at(mover, to)
   claim board.holders.get(to) == board.cells.find(to)
-  claim after == after_trade(board.cells, board.cells[mover], to)
+  claim after
+    == if board.cells.find(to) is some(holder) {
+      moved.with_item_at(holder, board.cells[mover])
+    } else {
+      moved
+    }
+
   claim after[mover] == to, are_distinct(after)
 }
 
