@@ -9,9 +9,7 @@ import ./src/costs as pricing { Costs, savings_come_from_prices }
 import ./src/geometry { are_touching }
 import ./src/grids
 import ./src/groups { find_strays, is_stray, stray_count }
-import ./src/moves {
-  can_move, check_move, check_placement, is_move_problem, is_placement_problem, move_to,
-}
+import ./src/moves { can_move, check_move, is_move_problem, move_to }
 import ./src/neighbors as pairing {
   are_in_given_order, are_pairs_of, distinct_pairs, lost_count, lost_pairs,
   lost_pairs_keep_their_order,
@@ -19,7 +17,8 @@ import ./src/neighbors as pairing {
 import ./src/outlines as tracing { are_one_per_group, encloses_its_group, outline_groups }
 import ./src/placements { displacement, is_placement }
 import ./src/problems {
-  can_be_placed, check_items, check_neighbors, is_first_item_problem, is_first_pair_problem,
+  can_be_placed, check_items, check_neighbors, check_placement, is_first_item_problem,
+  is_first_pair_problem, is_placement_problem,
 }
 import ./src/shapes
 import ./src/swaps { is_gathering_swap, is_joining_swap, rejoin }

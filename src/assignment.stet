@@ -7,7 +7,7 @@ import ./geometry { center_of, squared_gap }
 import ./grids { Grid }
 import ./matching { cheapest_matching }
 import ./placements { Item, are_distinct, displacement, is_placement, open_cells }
-import ./problems { can_be_placed }
+import ./problems { can_be_placed, check_placement }
 import ./shapes { Cell, Point, Shape, squared_distance }
 import ./ties { break_ties }
 
@@ -24,7 +24,7 @@ pub fn assign(items: [Item], grid: Grid, targets: [Point], positions: [Place]) -
   }
 
   (cells, prices) = propose(items, grid, targets, positions)
-  if not check_placement(items, grid, cells) { panic("the search broke a rule of placement") }
+  check_placement(items, grid, cells) catch _ { panic("the search broke a rule of placement") }
   if not check_prices(items, grid, targets, cells, prices) {
     panic("the search didn't find the least displacement")
   }
@@ -72,23 +72,6 @@ fn propose(
   var prices = Map<Cell, Int>()
   for seat, cell in open { prices[cell] = matching.prices[seat] }
   (cells, prices)
-}
-
-fn check_placement(items: [Item], grid: Grid, cells: [Cell]) -> Bool {
-  claim result == is_placement(items, grid, cells)
-
-  if cells.size != items.size { return false }
-  var taken = Set<Cell>()
-  for i, cell in cells {
-    invariant every other: Cell { taken.has(other) == cells[..i].has(other) }
-    invariant is_placement(items[..i], grid, cells[..i])
-
-    if taken.has(cell) or not grid.cells.has(cell) { return false }
-    if items[i].pin is some(pin) and pin != cell { return false }
-    taken.add(cell)
-  }
-
-  true
 }
 
 // Checks that the prices show a placement to be the cheapest.

@@ -13,15 +13,6 @@ test "a pin is kept, even in another item's best cell" {
   expect cells == in_top_row([2, 1, 0])
 }
 
-test "a placement with a missing, shared or forbidden cell, or a moved pin, is rejected" {
-  items = [free, Item { x: 0.0, y: 0.0, pin: cell_at(1, 0) }]
-  grid = Grid.rectangle(:square, 3, 1)
-  expect check_placement(items, grid, in_top_row([0, 1]))
-  expect not check_placement(items, grid, in_top_row([0]))
-  expect not check_placement(items, grid, in_top_row([each(1, 3), 1]))
-  expect not check_placement(items, grid, in_top_row([0, 2]))
-}
-
 test "no prices excuse an item that's in the worse of two cells" (left: i32, right: i32) {
   prices = Map.of_pairs([(cell_at(0, 0), Int(left)), (cell_at(1, 0), Int(right))])
   grid = Grid.rectangle(:square, 2, 1)

@@ -4,23 +4,6 @@ import ./placements { Item, after_trade, are_distinct, is_placement }
 import ./problems { Problem }
 import ./shapes { Cell }
 
-// The problem is true of the cells.
-pub spec fn is_placement_problem(
-  items: [Item],
-  grid: Grid,
-  cells: [Cell],
-  problem: Problem,
-) -> Bool {
-  cells.size == items.size and match problem {
-    :outside_grid(item) => 0 <= item < cells.size and not grid.cells.has(cells[item])
-    :shared_cell(first, second) =>
-      0 <= first < second < cells.size and cells[first] == cells[second]
-    :pin_not_kept(item) =>
-      0 <= item < cells.size and items[item].pin is some(pin) and pin != cells[item]
-    else => false
-  }
-}
-
 // The problem is true of the move.
 pub spec fn is_move_problem(
   items: [Item],
@@ -44,24 +27,6 @@ pub spec fn is_move_problem(
 // The item exists, and moving it would break no rule of placement.
 pub spec fn can_move(items: [Item], grid: Grid, cells: [Cell], item: Int, to: Cell) -> Bool {
   0 <= item < cells.size and is_placement(items, grid, after_trade(cells, cells[item], to))
-}
-
-// A caller can edit a layout, or give one that was made for other items or another grid.
-pub fn check_placement(items: [Item], grid: Grid, cells: [Cell]) fails Problem {
-  proved require cells.size == items.size
-  claim succeeds == is_placement(items, grid, cells)
-  claim if fails problem { is_placement_problem(items, grid, cells, problem) }
-
-  var holders = Map<Cell, Int>()
-  for i, cell in cells {
-    invariant every held, first in holders { 0 <= first < i and cells[first] == held }
-    invariant every done in 0..i { holders.has(cells[done]) }
-
-    if not grid.cells.has(cell) { fail :outside_grid(i) }
-    if holders.get(cell) is some(first) { fail :shared_cell(first, i) }
-    if items[i].pin is some(pin) and pin != cell { fail :pin_not_kept(i) }
-    holders[cell] = i
-  }
 }
 
 pub fn check_move(items: [Item], grid: Grid, cells: [Cell], item: Int, to: Cell) fails Problem {

@@ -1,7 +1,7 @@
 // The requests that can't be met, and why.
 import ./grids { Grid }
 import ./neighbors { Pair, are_pairs_of }
-import ./placements { Item }
+import ./placements { Item, is_placement }
 import ./shapes { Cell }
 
 // Items are named by their indexes.
@@ -87,6 +87,29 @@ pub spec fn is_first_pair_problem(item_count: Int, neighbors: [Pair], problem: P
   }
 }
 
+// The problem is true of the cells.
+pub spec fn is_placement_problem(
+  items: [Item],
+  grid: Grid,
+  cells: [Cell],
+  problem: Problem,
+) -> Bool {
+  if cells.size != items.size {
+    return problem is :wrong_item_count(found, wanted)
+      and found == cells.size
+      and wanted == items.size
+  }
+
+  match problem {
+    :outside_grid(item) => 0 <= item < cells.size and not grid.cells.has(cells[item])
+    :shared_cell(first, second) =>
+      0 <= first < second < cells.size and cells[first] == cells[second]
+    :pin_not_kept(item) =>
+      0 <= item < cells.size and items[item].pin is some(pin) and pin != cells[item]
+    else => false
+  }
+}
+
 pub fn check_items(items: [Item], grid: Grid) fails Problem {
   claim succeeds == can_be_placed(items, grid)
   claim if fails problem { is_first_item_problem(items, grid, problem) }
@@ -117,5 +140,22 @@ pub fn check_neighbors(item_count: Size, neighbors: [Pair]) fails Problem {
 
     // A cell doesn't touch itself, so every layout would report this pair as lost.
     if a == b { fail :own_neighbor(a) }
+  }
+}
+
+pub fn check_placement(items: [Item], grid: Grid, cells: [Cell]) fails Problem {
+  claim succeeds == is_placement(items, grid, cells)
+  claim if fails problem { is_placement_problem(items, grid, cells, problem) }
+
+  if cells.size != items.size { fail :wrong_item_count(cells.size, items.size) }
+  var holders = Map<Cell, Int>()
+  for i, cell in cells {
+    invariant every held, first in holders { 0 <= first < i and cells[first] == held }
+    invariant every done in 0..i { holders.has(cells[done]) }
+
+    if not grid.cells.has(cell) { fail :outside_grid(i) }
+    if holders.get(cell) is some(first) { fail :shared_cell(first, i) }
+    if items[i].pin is some(pin) and pin != cell { fail :pin_not_kept(i) }
+    holders[cell] = i
   }
 }
