@@ -3,19 +3,8 @@ part proofs/groups
 
 import ./pieces { Pieces, is_in_main_piece, outside_count }
 import ./placements { Item, a_trade_moves_two_cells, after_trade, are_distinct }
+import ./regions { a_region_has_its_members, members, region_of, regions_of }
 import ./shapes { Cell, Shape }
-
-// The cells of a group's items, in the order of those items.
-pub spec fn region_of(items: [Item], cells: [Cell], group: Text) -> [Cell] {
-  opaque
-
-  members(items, cells.size, group).map(i => cells[i])
-}
-
-// The indexes of those of the first items that are in the group.
-spec fn members(items: [Item], count: Int, group: Text) -> [Int] {
-  range_list(0, min(items.size, count)).filter(i => items[i].group == group)
-}
 
 pub spec fn is_stray(items: [Item], shape: Shape, cells: [Cell], item: Int) -> Bool {
   0 <= item < min(items.size, cells.size)
@@ -57,37 +46,6 @@ pub fn Groups.of(items: [Item], shape: Shape, cells: [Cell]) -> Groups {
   }
 
   Groups { pieces, items: proof_only(items), shape: proof_only(shape), cells: proof_only(cells) }
-}
-
-fn regions_of(items: [Item], cells: [Cell]) -> Map<Text, List<Cell>> {
-  proved require cells.size == items.size
-  claim every item in items {
-    if item.group is some(group) { result.has(group) }
-  }
-
-  claim every group, region in result {
-    region.size > 0 and region == region_of(items, cells, group)
-  }
-
-  var regions = Map<Text, List<Cell>>()
-  for i, item in items {
-    invariant every done in 0..i {
-      if items[done].group is some(group) { regions.has(group) }
-    }
-
-    invariant every group: Text {
-      spec so_far = members(items, i, group).map(member => cells[member])
-      if regions.get(group) is some(region) {
-        region.size > 0 and region == so_far
-      } else {
-        so_far.size == 0
-      }
-    }
-
-    if item.group is some(group) { regions.get_or_insert(group, []).push(cells[i]) }
-  }
-
-  regions
 }
 
 // Returns the strays' indexes, in rising order.

@@ -3,6 +3,7 @@ part proofs/borders, proofs/rings
 
 import ./geometry { cells_never_overlap, covers, crossing, crossings, turns_around, winding_number }
 import ./placements { Item }
+import ./regions { a_region_has_its_members, are_the_groups, region_of, regions_of }
 import ./shapes { Cell, Point, Shape, Side, side_crossing, sides_go_around_their_cell }
 
 // Each ring is the corners of a closed line, whose first point isn't repeated at its end. A ring
@@ -15,21 +16,6 @@ type Edge { cell: Cell, side: Side }
 // Each group has one outline, in the order of their first items, and there are no others.
 pub spec fn are_one_per_group(items: [Item], outlines: [Outline]) -> Bool {
   are_the_groups(items, outlines.map(outline => outline.group))
-}
-
-spec fn are_the_groups(items: [Item], groups: [Text]) -> Bool {
-  (every item in items {
-    if item.group is some(group) { groups.has(group) }
-  })
-    and every at, group in groups {
-      first_member(items, group) < items.size and every earlier in 0..at {
-        first_member(items, groups[earlier]) < first_member(items, group)
-      }
-    }
-}
-
-spec fn first_member(items: [Item], group: Text) -> Int {
-  items.find_where(item => item.group == group) else items.size
 }
 
 // The outline goes once around each point in its group's cells, and around no other point.
@@ -54,53 +40,24 @@ pub fn outline_groups(items: [Item], shape: Shape, cells: [Cell]) -> List<Outlin
   claim are_one_per_group(items, result)
   claim every outline in result { encloses_its_group(items, shape, cells, outline) }
 
-  groups = cells_by_group(items, cells)
-  outlines = groups.map((group, members) => Outline { group, rings: rings_around(shape, members) })
+  groups = regions_of(items, cells)
+  outlines = groups.map((group, region) => Outline { group, rings: rings_around(shape, region) })
   prove outlines.map(outline => outline.group) == groups.keys()
+  prove every outline in outlines { encloses_its_group(items, shape, cells, outline) } by {
+    enclosing_a_region_encloses_its_group(items, shape, cells, outline)
+  }
+
   outlines
 }
 
-fn cells_by_group(items: [Item], cells: [Cell]) -> Map<Text, Set<Cell>> {
-  require cells.size == items.size
-  claim are_the_groups(items, result.keys())
-  claim every group, members in result { are_members(items, cells, items.size, group, members) }
-
-  var groups = Map<Text, Set<Cell>>()
-  for i, item in items {
-    invariant every done in 0..i {
-      if items[done].group is some(group) { groups.has(group) }
-    }
-
-    invariant every at, group in groups.keys() {
-      first_member(items, group) < i and every earlier in 0..at {
-        first_member(items, groups.keys()[earlier]) < first_member(items, group)
-      }
-    }
-
-    invariant every group, members in groups { are_members(items, cells, i, group, members) }
-
-    if item.group is some(group) { groups.get_or_insert(group, Set()).add(cells[i]) }
-  }
-
-  groups
-}
-
-// The members are the cells of those of the first items that are in the group.
-spec fn are_members(
-  items: [Item],
-  cells: [Cell],
-  count: Int,
-  group: Text,
-  members: Set<Cell>,
-) -> Bool {
-  count <= items.size and count <= cells.size and every cell: Cell {
-    members.has(cell) == any i in 0..count { items[i].group == group and cells[i] == cell }
-  }
-}
-
-fn rings_around(shape: Shape, members: Set<Cell>) -> List<List<Point>> {
+fn rings_around(shape: Shape, region: [Cell]) -> List<List<Point>> {
   claim every point: Point {
-    winding_number(result, point) == Int(any_covers(shape, members.keys(), point))
+    winding_number(result, point) == Int(any_covers(shape, region, point))
+  }
+
+  members = Set.of(region)
+  prove every point: Point {
+    any_covers(shape, members.keys(), point) == any_covers(shape, region, point)
   }
 
   border = border_of(shape, members)

@@ -4,7 +4,7 @@ import ./shapes { squared_distance }
 
 // The rings of a picture of squares, counted in cells.
 fn square_rings(picture: Str) -> List<List<(Int, Int)>> {
-  rings = rings_around(:square, Grid.from_picture(:square, picture).cells)
+  rings = rings_around(:square, Grid.from_picture(:square, picture).cells.keys())
   rings.map(ring => ring.map(point => (point.x / 1000, point.y / 1000)))
 }
 
@@ -39,7 +39,7 @@ test "rings enclose the members and nothing else, along outer sides alone" (
 ) {
   all = Grid.rectangle(shape, 5, 5).cells.keys()
   members = all.filter(cell => is_member[cell.row * 5 + cell.column])
-  rings = rings_around(shape, Set.of(members))
+  rings = rings_around(shape, members)
   for cell in all {
     expect winding(rings, shape.center(cell)) == Int(members.has(cell))
   }

@@ -4,9 +4,10 @@ part proofs/swaps
 import ./costs { Costs }
 import ./geometry { are_touching }
 import ./grids { Grid }
-import ./groups { Groups, a_region_has_its_members, is_stray }
+import ./groups { Groups, is_stray }
 import ./neighbors { Pair, are_apart, is_lost }
 import ./placements { Item, a_trade_moves_two_cells, after_trade, are_distinct, is_placement }
+import ./regions { a_region_has_its_members }
 import ./shapes { Cell, Shape, sides_lead_to_touching_cells }
 
 // A placement that can also say who holds a cell. Its groups are only kept up to date if strays

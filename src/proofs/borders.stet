@@ -192,3 +192,22 @@ proof fn a_side_has_a_twin(shape: Shape, a: Cell, b: Cell, side: Side, point: Po
     cases side
   }
 }
+
+proof fn enclosing_a_region_encloses_its_group(
+  items: [Item],
+  shape: Shape,
+  cells: [Cell],
+  outline: Outline,
+) {
+  require cells.size == items.size
+
+  spec region = region_of(items, cells, outline.group)
+
+  require every point: Point {
+    winding_number(outline.rings, point) == Int(any_covers(shape, region, point))
+  }
+
+  claim encloses_its_group(items, shape, cells, outline)
+
+  a_region_has_its_members(items, cells, outline.group)
+}

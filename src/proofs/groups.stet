@@ -28,20 +28,6 @@ spec fn strays_elsewhere(
   )
 }
 
-internal proof fn a_region_has_its_members(items: [Item], cells: [Cell], group: Text) {
-  require cells.size == items.size
-
-  spec region = region_of(items, cells, group)
-  claim every cell: Cell {
-    region.has(cell) == any i in 0..items.size { items[i].group == group and cells[i] == cell }
-  }
-
-  claim if are_distinct(cells) { are_distinct(region) }
-
-  spec own = members(items, cells.size, group)
-  prove own.all_distinct(i => i)
-}
-
 proof fn a_region_follows_a_trade(items: [Item], cells: [Cell], group: Text, a: Cell, b: Cell) {
   require cells.size == items.size
   claim region_of(items, after_trade(cells, a, b), group)
