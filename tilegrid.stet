@@ -6,16 +6,14 @@ pub module
 import ./src/assignment { assign }
 import ./src/bounds { have_finite_gaps, keep_their_order }
 import ./src/costs as pricing { Costs, savings_come_from_prices }
-import ./src/geometry { are_touching }
 import ./src/grids
 import ./src/groups { find_strays, is_stray, stray_count }
 import ./src/moves { can_move, check_move, is_move_problem, move_to }
 import ./src/neighbors as pairing {
-  are_in_given_order, are_pairs_of, distinct_pairs, lost_count, lost_pairs,
-  lost_pairs_keep_their_order,
+  are_pairs_of, are_the_lost_pairs, distinct_pairs, lost_count, lost_pairs,
 }
 import ./src/outlines as tracing { are_one_per_group, encloses_its_group, outline_groups }
-import ./src/placements { displacement, is_placement }
+import ./src/placements { are_distinct, displacement, is_placement }
 import ./src/problems {
   can_be_placed, check_items, check_neighbors, check_placement, is_first_item_problem,
   is_first_pair_problem, is_placement_problem,
@@ -74,6 +72,26 @@ pub data Layout {
   cost_before_swaps: i128,
 }
 
+// The layout's cost, lost pairs, strays and outlines are those of its cells. Both `arrange` and
+// `move_item` claim this.
+spec fn reports_truly(
+  layout: Layout,
+  items: [Item],
+  shape: Shape,
+  neighbors: [Pair],
+  options: Options,
+) -> Bool {
+  cells = layout.cells
+  cost = displacement(shape, layout.targets, cells)
+    + options.lost_pair_cost * layout.lost_neighbors.size
+    + options.stray_cost * layout.strays.size
+  layout.cost == cost
+    and are_the_lost_pairs(shape, cells, neighbors, layout.lost_neighbors)
+    and layout.strays == range_list(0, items.size).filter(i => is_stray(items, shape, cells, i))
+    and are_one_per_group(items, layout.outlines)
+    and every outline in layout.outlines { encloses_its_group(items, shape, cells, outline) }
+}
+
 // The two priced terms of a placement's cost.
 spec fn penalties(
   items: [Item],
@@ -103,6 +121,7 @@ pub fn arrange(
   }
 
   claim if succeeds { is_placement(items, grid, result.cells) }
+  claim if succeeds { reports_truly(result, items, grid.shape, neighbors, options) }
 
   // Each item has a target, which the claims of `find_targets` tie to its position.
   claim if succeeds { result.targets.size == items.size }
@@ -127,14 +146,7 @@ pub fn arrange(
     }
   }
 
-  // The cost is the stated one, and if anything was swapped, it fell.
-  claim if succeeds {
-    result.cost
-      == displacement(grid.shape, result.targets, result.cells)
-        + options.lost_pair_cost * result.lost_neighbors.size
-        + options.stray_cost * result.strays.size
-  }
-
+  // The cost before the swaps is the stated one too, and if anything was swapped, it fell.
   claim if succeeds {
     result.cost_before_swaps
       == displacement(grid.shape, result.targets, result.cells_before_swaps) + penalties(
@@ -190,55 +202,18 @@ pub fn arrange(
       <= lost_count(grid.shape, result.cells_before_swaps, distinct_pairs(neighbors))
   }
 
-  // The report has exactly the pairs that don't touch, in the order in which they were given.
-  claim if succeeds { are_in_given_order(neighbors, result.lost_neighbors) }
-  claim if succeeds { result.lost_neighbors.all_distinct(pair => pair) }
-  claim if succeeds {
-    every pair: Pair {
-      result.lost_neighbors.has(pair)
-        == (pair.0 < pair.1
-          and (neighbors.has(pair) or neighbors.has((pair.1, pair.0)))
-          and not are_touching(grid.shape, result.cells[pair.0], result.cells[pair.1]))
-    }
-  }
-
-  // The report has exactly the items outside their group's main piece, in rising order.
-  claim if succeeds {
-    result.strays
-      == range_list(0, items.size).filter(item => is_stray(items, grid.shape, result.cells, item))
-  }
-
-  // Each group has an outline, around just the cells that its items end up in.
-  claim if succeeds { are_one_per_group(items, result.outlines) }
-  claim if succeeds {
-    every outline in result.outlines {
-      encloses_its_group(items, grid.shape, result.cells, outline)
-    }
-  }
-
   check_items(items, grid)
   check_neighbors(items.size, neighbors)
-  pairs = distinct_pairs(neighbors)
+
   targets = find_targets(items, grid, options.y_axis, options.evenness)
   cells_before_swaps = assign(items, grid, targets, screen_positions(items, options.y_axis))
-  costs = Costs.new(grid.shape, items, targets, pairs, options.lost_pair_cost, options.stray_cost)
+  costs = costs_of(items, grid.shape, targets, neighbors, options)
+  cost_before_swaps = costs.total(cells_before_swaps)
   cells = rejoin(items, grid, costs, cells_before_swaps)
 
   // The displacement was already the least, so whatever the swaps saved came from the priced terms.
   proof savings_come_from_prices(costs, cells_before_swaps, cells)
-
-  // Leaving out the pairs that touch doesn't reorder the rest.
-  proof lost_pairs_keep_their_order(grid.shape, cells, neighbors, pairs)
-  Layout {
-    outlines: outline_groups(items, grid.shape, cells),
-    lost_neighbors: lost_pairs(grid.shape, cells, pairs),
-    strays: find_strays(items, grid.shape, cells),
-    cost: costs.total(cells),
-    cost_before_swaps: costs.total(cells_before_swaps),
-    cells,
-    cells_before_swaps,
-    targets,
-  }
+  layout_of(costs, cells, cells_before_swaps, cost_before_swaps)
 }
 
 // The layout could be one for these items on this grid.
@@ -303,59 +278,62 @@ pub fn move_item(
       and result.cost_before_swaps == layout.cost_before_swaps
   }
 
-  // The cost, both reports and the outlines are those of the new cells, as `arrange` defines them.
-  claim if succeeds {
-    result.cost
-      == displacement(grid.shape, result.targets, result.cells)
-        + options.lost_pair_cost * result.lost_neighbors.size
-        + options.stray_cost * result.strays.size
-  }
-
-  claim if succeeds { are_in_given_order(neighbors, result.lost_neighbors) }
-  claim if succeeds { result.lost_neighbors.all_distinct(pair => pair) }
-  claim if succeeds {
-    every pair: Pair {
-      result.lost_neighbors.has(pair)
-        == (pair.0 < pair.1
-          and (neighbors.has(pair) or neighbors.has((pair.1, pair.0)))
-          and not are_touching(grid.shape, result.cells[pair.0], result.cells[pair.1]))
-    }
-  }
-
-  claim if succeeds {
-    result.strays
-      == range_list(0, items.size).filter(i => is_stray(items, grid.shape, result.cells, i))
-  }
-
-  claim if succeeds { are_one_per_group(items, result.outlines) }
-  claim if succeeds {
-    every outline in result.outlines {
-      encloses_its_group(items, grid.shape, result.cells, outline)
-    }
-  }
+  claim if succeeds { reports_truly(result, items, grid.shape, neighbors, options) }
 
   check_items(items, grid)
   check_neighbors(items.size, neighbors)
+  check_layout(items, grid, layout)
+  check_move(items, grid, layout.cells, item, to)
+
+  cells = move_to(layout.cells, item, to)
+  costs = costs_of(items, grid.shape, layout.targets, neighbors, options)
+  layout_of(costs, cells, layout.cells_before_swaps, layout.cost_before_swaps)
+}
+
+// A caller can edit a layout, or give one that was made for other items or another grid.
+fn check_layout(items: [Item], grid: Grid, layout: Layout) fails Problem {
+  claim succeeds == is_layout_for(items, grid, layout)
+  claim if fails problem { is_layout_problem(items, grid, layout, problem) }
+
   for size in [layout.cells.size, layout.targets.size, layout.cells_before_swaps.size] {
     if size != items.size { fail :wrong_item_count(size, items.size) }
   }
 
   check_placement(items, grid, layout.cells)
-  check_move(items, grid, layout.cells, item, to)
+}
 
-  cells = move_to(layout.cells, item, to)
+fn costs_of(
+  items: [Item],
+  shape: Shape,
+  targets: [Point],
+  neighbors: [Pair],
+  options: Options,
+) -> Costs {
+  proved require are_pairs_of(targets.size, neighbors)
+
   pairs = distinct_pairs(neighbors)
-  costs =
-    Costs.new(grid.shape, items, layout.targets, pairs, options.lost_pair_cost, options.stray_cost)
+  Costs.new(shape, items, targets, pairs, options.lost_pair_cost, options.stray_cost)
+}
 
-  // Leaving out the pairs that touch doesn't reorder the rest.
-  proof lost_pairs_keep_their_order(grid.shape, cells, neighbors, pairs)
+// Works out all that a layout reports about its cells.
+fn layout_of(
+  costs: Costs,
+  take cells: List<Cell>,
+  take cells_before_swaps: List<Cell>,
+  cost_before_swaps: i128,
+) -> Layout {
+  proved require cells.size == costs.items.size,
+    cells.size == costs.targets.size,
+    are_distinct(cells)
+
   Layout {
-    ..layout,
-    outlines: outline_groups(items, grid.shape, cells),
-    lost_neighbors: lost_pairs(grid.shape, cells, pairs),
-    strays: find_strays(items, grid.shape, cells),
+    outlines: outline_groups(costs.items, costs.shape, cells),
+    lost_neighbors: lost_pairs(costs.shape, cells, costs.pairs),
+    strays: find_strays(costs.items, costs.shape, cells),
     cost: costs.total(cells),
+    targets: costs.targets,
     cells,
+    cells_before_swaps,
+    cost_before_swaps,
   }
 }

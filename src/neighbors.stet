@@ -12,8 +12,24 @@ pub spec fn are_pairs_of(item_count: Int, pairs: [Pair]) -> Bool {
   }
 }
 
+// The list has exactly the pairs that don't touch. Each is there once, with its lower index first,
+// in the order in which they were given.
+pub spec fn are_the_lost_pairs(
+  shape: Shape,
+  cells: [Cell],
+  neighbors: [Pair],
+  lost: [Pair],
+) -> Bool {
+  are_in_given_order(neighbors, lost) and lost.all_distinct(pair => pair) and every pair: Pair {
+    lost.has(pair)
+      == (pair.0 < pair.1
+        and (neighbors.has(pair) or neighbors.has((pair.1, pair.0)))
+        and are_apart(shape, cells, pair))
+  }
+}
+
 // The pairs are in the order in which the neighbors first give them, either way around.
-pub spec fn are_in_given_order(neighbors: [Pair], pairs: [Pair]) -> Bool {
+spec fn are_in_given_order(neighbors: [Pair], pairs: [Pair]) -> Bool {
   every later in 0..pairs.size {
     every earlier in 0..later {
       first_mention(neighbors, pairs[earlier]) < first_mention(neighbors, pairs[later])
@@ -59,6 +75,13 @@ pub fn lost_pairs(shape: Shape, cells: [Cell], pairs: [Pair]) -> List<Pair> {
   claim result == pairs.filter(pair => are_apart(shape, cells, pair))
   claim result.size == lost_count(shape, cells, pairs)
 
+  // Leaving out the pairs that touch doesn't reorder the rest.
+  claim every neighbors: List<Pair> {
+    if are_in_given_order(neighbors, pairs) { are_in_given_order(neighbors, result) }
+  } by {
+    lost_pairs_keep_their_order(shape, cells, neighbors, pairs)
+  }
+
   pairs.filter(pair => is_lost(shape, cells, pair))
 }
 
@@ -72,7 +95,7 @@ pub spec fn are_apart(shape: Shape, cells: [Cell], pair: Pair) -> Bool {
     and not are_touching(shape, cells[pair.0], cells[pair.1])
 }
 
-pub proof fn lost_pairs_keep_their_order(
+proof fn lost_pairs_keep_their_order(
   shape: Shape,
   cells: [Cell],
   neighbors: [Pair],
