@@ -310,6 +310,11 @@ fn costs_of(
   options: Options,
 ) -> Costs {
   proved require are_pairs_of(targets.size, neighbors)
+  claim every cells: List<Cell> {
+    result.stated(cells)
+      == displacement(shape, targets, cells)
+        + penalties(items, shape, distinct_pairs(neighbors), options, cells)
+  }
 
   pairs = distinct_pairs(neighbors)
   Costs.new(shape, items, targets, pairs, options.lost_pair_cost, options.stray_cost)
@@ -322,9 +327,9 @@ fn layout_of(
   take cells_before_swaps: List<Cell>,
   cost_before_swaps: i128,
 ) -> Layout {
-  proved require cells.size == costs.items.size,
-    cells.size == costs.targets.size,
-    are_distinct(cells)
+  proved require cells.size == costs.items.size, cells.size == costs.targets.size
+  proved require are_distinct(cells)
+  claim result.cells == cells, result.targets == costs.targets, result.cost == costs.stated(cells)
 
   Layout {
     outlines: outline_groups(costs.items, costs.shape, cells),
