@@ -19,7 +19,7 @@ import ./src/problems {
   is_first_pair_problem, is_placement_problem,
 }
 import ./src/shapes
-import ./src/swaps { is_gathering_swap, is_joining_swap, rejoin }
+import ./src/swaps { is_gathering_swap, is_reuniting_swap, swap_until_settled }
 import ./src/targets as aiming { find_targets, positions_of, screen_positions }
 
 pub type BadPicture = grids.BadPicture
@@ -167,7 +167,7 @@ pub fn arrange(
     every pair in result.lost_neighbors {
       every other: List<Cell> {
         if is_placement(items, grid, other)
-            and is_joining_swap(grid.shape, pair, result.cells, other) {
+            and is_reuniting_swap(grid.shape, pair, result.cells, other) {
           result.cost
             <= displacement(grid.shape, result.targets, other)
               + penalties(items, grid.shape, distinct_pairs(neighbors), options, other)
@@ -209,7 +209,7 @@ pub fn arrange(
   cells_before_swaps = assign(items, grid, targets, screen_positions(items, options.y_axis))
   costs = costs_of(items, grid.shape, targets, neighbors, options)
   cost_before_swaps = costs.total(cells_before_swaps)
-  cells = rejoin(items, grid, costs, cells_before_swaps)
+  cells = swap_until_settled(items, grid, costs, cells_before_swaps)
 
   // The displacement was already the least, so whatever the swaps saved came from the priced terms.
   proof savings_come_from_prices(costs, cells_before_swaps, cells)

@@ -79,7 +79,7 @@ test "a pair has to name two items" {
   expect arrange(items, grid, [(0, 1), (1, 1)]) fails :own_neighbor(1)
 }
 
-test "a swap rejoins neighbors, unless lost pairs cost nothing" {
+test "a swap reunites neighbors, unless lost pairs cost nothing" {
   items = [item_at(0.0, 0.0), item_at(1.0, 0.0), item_at(2.0, 0.0)]
   grid = Grid.rectangle(:square, 3, 1)
   layout = arrange(items, grid, [(0, 2)])

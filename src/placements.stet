@@ -3,7 +3,8 @@ import ./geometry { center_of, squared_gap }
 import ./grids { Grid }
 import ./shapes { Cell, Point, Shape }
 
-// One of the things to place. Only the positions' proportions matter, so they can be in any units.
+// One of the things to place. Each axis is stretched over the grid separately, so x and y can each
+// have any units and any origin, and the scatter's proportions give way to the grid's.
 pub data Item { x: F64, y: F64, pin: Cell? = none, group: Text? = none }
 
 // Every item has one allowed cell, no cell is shared, and pins are kept.

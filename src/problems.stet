@@ -12,7 +12,7 @@ pub type Problem =
   | shared_pin(first: Int, second: Int)
   | no_such_neighbor(item: Int)
   | own_neighbor(item: Int)
-  // Only a move by hand has the rest.
+  // A caller only gets the rest from a move by hand.
   | wrong_item_count(in_layout: Int, items: Int)
   | outside_grid(item: Int)
   | shared_cell(first: Int, second: Int)

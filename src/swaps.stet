@@ -1,4 +1,4 @@
-// Brings separated neighbors and groups back together, by swaps that each lower the stated cost.
+// Reunites lost pairs and gathers strays, by swaps that each lower the stated cost.
 part proofs/swaps
 
 import ./costs { Costs }
@@ -31,7 +31,7 @@ spec fn Board.is_valid(self, items: [Item], grid: Grid, costs: Costs) -> Bool {
 }
 
 // One swap leads from `before` to `after`, and it puts one item of the pair beside the other.
-pub spec fn is_joining_swap(shape: Shape, pair: Pair, before: [Cell], after: [Cell]) -> Bool {
+pub spec fn is_reuniting_swap(shape: Shape, pair: Pair, before: [Cell], after: [Cell]) -> Bool {
   opaque
 
   moves_beside(shape, pair.0, pair.1, before, after)
@@ -133,7 +133,7 @@ spec fn is_gathered(items: [Item], grid: Grid, costs: Costs, cells: [Cell], item
 
 // Swaps until no item of a lost pair can move beside the other at a lower cost, and if strays have
 // a price, until none of them can move beside its main piece at a lower cost either.
-pub fn rejoin(items: [Item], grid: Grid, costs: Costs, start: [Cell]) -> List<Cell> {
+pub fn swap_until_settled(items: [Item], grid: Grid, costs: Costs, start: [Cell]) -> List<Cell> {
   proved require is_placement(items, grid, start), are_costs_of(items, grid, costs)
   claim is_placement(items, grid, result)
   claim result == start or costs.stated(result) < costs.stated(start)
@@ -141,7 +141,7 @@ pub fn rejoin(items: [Item], grid: Grid, costs: Costs, start: [Cell]) -> List<Ce
     every other: List<Cell> {
       if are_apart(grid.shape, result, pair)
           and is_placement(items, grid, other)
-          and is_joining_swap(grid.shape, pair, result, other) {
+          and is_reuniting_swap(grid.shape, pair, result, other) {
         costs.stated(result) <= costs.stated(other)
       }
     }
@@ -164,10 +164,10 @@ pub fn rejoin(items: [Item], grid: Grid, costs: Costs, start: [Cell]) -> List<Ce
     invariant board.is_valid(items, grid, costs)  // No sweep breaks a rule of placement.
     invariant board.cells == start or costs.stated(board.cells) < costs.stated(start)
 
-    has_joined = board.sweep_pairs(items, grid, costs)
+    has_reunited = board.sweep_pairs(items, grid, costs)
     has_gathered = costs.stray_cost > 0 and board.sweep_strays(items, grid, costs)
-    if has_joined or has_gathered { continue }
-    proof no_joining_swap_is_left(items, grid, costs, board.cells)
+    if has_reunited or has_gathered { continue }
+    proof no_reuniting_swap_is_left(items, grid, costs, board.cells)
     proof no_gathering_swap_is_left(items, grid, costs, board.cells)
     return board.cells
   }
@@ -182,7 +182,7 @@ fn Board.of(items: [Item], grid: Grid, costs: Costs, cells: [Cell]) -> Board {
   Board { cells, holders, groups: Groups.of(items, costs.shape, cells) }
 }
 
-// Tries once to join each lost pair, and returns whether it swapped anything.
+// Tries once to reunite each lost pair, and returns whether it swapped anything.
 fn Board.sweep_pairs(edit self, items: [Item], grid: Grid, costs: Costs) -> Bool {
   proved require @is_valid(items, grid, costs)
   claim @is_valid(items, grid, costs)
@@ -203,7 +203,8 @@ fn Board.sweep_pairs(edit self, items: [Item], grid: Grid, costs: Costs) -> Bool
     }
 
     if not is_lost(grid.shape, @cells, pair) { continue }
-    if @join(items, grid, costs, pair.0, pair.1) or @join(items, grid, costs, pair.1, pair.0) {
+    if @reunite(items, grid, costs, pair.0, pair.1)
+        or @reunite(items, grid, costs, pair.1, pair.0) {
       has_swapped = true
     }
   }
@@ -212,7 +213,7 @@ fn Board.sweep_pairs(edit self, items: [Item], grid: Grid, costs: Costs) -> Bool
 }
 
 // Tries the mover in each cell around its partner, and returns whether one of those swaps was made.
-fn Board.join(
+fn Board.reunite(
   edit self,
   items: [Item],
   grid: Grid,
@@ -308,7 +309,8 @@ fn Board.gather(edit self, items: [Item], grid: Grid, costs: Costs, mover: Size)
   false
 }
 
-// Returns those of the cells where the mover might lower the cost, by how much it might.
+// Returns those of the cells where the mover might lower the cost, by how much it might. It only
+// edits the board in order to call `least_rise`, and leaves it as it was.
 fn Board.most_promising(
   edit self,
   items: [Item],
@@ -340,7 +342,8 @@ fn Board.most_promising(
 }
 
 // Moves an item to a cell, and whoever held that to the item's old cell, if the rules allow it and
-// the cost falls. Nothing else changes a board.
+// the cost falls. A refused swap leaves every item where it was, but it can still store the cuts of
+// the two groups, which makes later bounds more exact.
 fn Board.try_swap(
   edit self,
   items: [Item],
@@ -388,6 +391,9 @@ fn Board.try_swap(
 
 // Returns a lower bound on how much a swap would raise the cost, or none if the rules forbid it.
 // The bound is exact if strays are free. Otherwise it spares most swaps a search of two groups.
+//
+// It edits the board to price the swap in place, since copying the cells for each try would be
+// slow. The board ends as it was.
 fn Board.least_rise(
   edit self,
   items: [Item],

@@ -4,7 +4,7 @@ import ./shapes { Shape }
 
 // The items start on their targets, and the first and the last are neighbors. Returns their
 // columns.
-fn rejoined(
+fn settled(
   picture: Str,
   columns: [Int],
   lost_pair_cost: PairCost,
@@ -19,21 +19,21 @@ fn rejoined(
 
   targets = start.map(cell => Shape.square.center(cell))
   costs = Costs.new(:square, items, targets, [(0, start.size - 1)], lost_pair_cost, 0)
-  columns_of(rejoin(items, Grid.from_picture(:square, picture), costs, start))
+  columns_of(swap_until_settled(items, Grid.from_picture(:square, picture), costs, start))
 }
 
 test "a swap is made if it lowers the cost, and not if it only matches it" {
-  expect rejoined("###", [0, 1, 2], 2_000_001) == [1, 0, 2]
-  expect rejoined("###", [0, 1, 2], 2_000_000) == [0, 1, 2]
+  expect settled("###", [0, 1, 2], 2_000_001) == [1, 0, 2]
+  expect settled("###", [0, 1, 2], 2_000_000) == [0, 1, 2]
 }
 
 test "an item can move to a vacant cell, but not into a gap" {
-  expect rejoined("###", [0, 2], 1_000_001) == [1, 2]
-  expect rejoined("#.#", [0, 2], Int.max_value()) == [0, 2]
+  expect settled("###", [0, 2], 1_000_001) == [1, 2]
+  expect settled("#.#", [0, 2], Int.max_value()) == [0, 2]
 }
 
 test "a pinned item neither moves nor gives way" {
-  expect rejoined("###", [0, 1, 2], Int.max_value(), [0]) == [0, 2, 1]
-  expect rejoined("###", [0, 1, 2], Int.max_value(), [1]) == [0, 1, 2]
-  expect rejoined("###", [0, 1, 2], Int.max_value(), [0, 2]) == [0, 1, 2]
+  expect settled("###", [0, 1, 2], Int.max_value(), [0]) == [0, 2, 1]
+  expect settled("###", [0, 1, 2], Int.max_value(), [1]) == [0, 1, 2]
+  expect settled("###", [0, 1, 2], Int.max_value(), [0, 2]) == [0, 1, 2]
 }

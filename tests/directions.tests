@@ -7,7 +7,7 @@ import ./scatters { four_clusters, sheet }
 // Of some close pairs, how many were turned around and how many landed far apart.
 data Harm { pairs: Int = 0, turned: Int = 0, far: Int = 0 }
 
-// Joins each item to its three nearest others, with the lower index on a tie.
+// Pairs each item to its three nearest others, with the lower index on a tie.
 fn close_pairs(items: [Item]) -> Set<Pair> {
   var pairs = Set<Pair>()
   for a, item in items {

@@ -54,7 +54,7 @@ fn expect_true_outlines(request: Request, layout: Layout) {
   }
 }
 
-test "no swap is left that would join a lost pair at a lower cost" (seed: u32) {
+test "no swap is left that would reunite a lost pair at a lower cost" (seed: u32) {
   request = random_request(seed, 4, 12)
   layout = request.layout()
   for (mover, partner) in layout.lost_neighbors.flat_map(((a, b)) => [(a, b), (b, a)]) {

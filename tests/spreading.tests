@@ -190,7 +190,8 @@ fn quarter_of_strip(heading: Heading, length: Size, width: Size, quarter: Size) 
   })
 }
 
-// Seed 53 puts all the items at one point, on a strip that's too narrow for two lines of them.
+// Seed 53 puts all the items at one point, on a slanted strip that has no room for a line of them.
+// Items that coincide have to be spread even so.
 test "however long a roomy grid is, each quarter of it gets 20% to 30% of the items" {
   var rng = random.new(each(0, 1, 2, 3, 4, 5, 6, 7, 53))
   (heading, scatter) = (each(Heading.all), each(Scatter.even, :bell, :clusters, :points))

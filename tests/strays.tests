@@ -78,7 +78,7 @@ test "a piece whose ends meet at a corner has one ring, which passes that corner
   expect rings[0].count(point => point.x == 1000 and point.y == 1000) == 2
 }
 
-test "a pair stays lost if joining it would cut a group in two at a higher price" {
+test "a pair stays lost if reuniting it would cut a group in two at a higher price" {
   layout = in_a_row("A A -", 10_000_000, [(0, 2)], [0])
   expect columns_of(layout.cells) == [0, 1, 2] and layout.lost_neighbors == [(0, 2)]
   expect layout.strays.is_empty() and layout.cost == 4_000_000

@@ -24,13 +24,13 @@ proof fn a_swap_moves_two_items(
   claim after[mover] == to, are_distinct(after)
 }
 
-proof fn no_joining_swap_is_left(items: [Item], grid: Grid, costs: Costs, cells: [Cell]) {
+proof fn no_reuniting_swap_is_left(items: [Item], grid: Grid, costs: Costs, cells: [Cell]) {
   require every pair in costs.pairs { is_settled(items, grid, costs, cells, pair) }
   claim every pair in costs.pairs {
     every other: List<Cell> {
       if are_apart(grid.shape, cells, pair)
           and is_placement(items, grid, other)
-          and is_joining_swap(grid.shape, pair, cells, other) {
+          and is_reuniting_swap(grid.shape, pair, cells, other) {
         costs.stated(cells) <= costs.stated(other)
       }
     }
