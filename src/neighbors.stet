@@ -78,8 +78,6 @@ pub fn lost_pairs(shape: Shape, cells: [Cell], pairs: [Pair]) -> List<Pair> {
   // Leaving out the pairs that touch doesn't reorder the rest.
   claim every neighbors: List<Pair> {
     if are_in_given_order(neighbors, pairs) { are_in_given_order(neighbors, result) }
-  } by {
-    lost_pairs_keep_their_order(shape, cells, neighbors, pairs)
   }
 
   pairs.filter(pair => is_lost(shape, cells, pair))
@@ -93,14 +91,4 @@ pub spec fn are_apart(shape: Shape, cells: [Cell], pair: Pair) -> Bool {
   0 <= pair.0 < cells.size
     and 0 <= pair.1 < cells.size
     and not are_touching(shape, cells[pair.0], cells[pair.1])
-}
-
-proof fn lost_pairs_keep_their_order(
-  shape: Shape,
-  cells: [Cell],
-  neighbors: [Pair],
-  pairs: [Pair],
-) {
-  require are_in_given_order(neighbors, pairs)
-  claim are_in_given_order(neighbors, pairs.filter(pair => are_apart(shape, cells, pair)))
 }

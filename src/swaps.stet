@@ -362,7 +362,7 @@ fn Board.try_swap(
 
   from = @cells[mover]
   proof a_swap_moves_two_items(self, items, grid, costs, mover, to)
-  proof a_trade_moves_two_cells(@cells, from, to)
+  proof a_trade_moves_two_cells(@cells, from, to)  // So a second trade undoes the first.
   if costs.stray_cost > 0 {
     (first, second) = (items[mover].group, @group_at(items, to))
     rise = @rise_without_strays(costs, mover, to)

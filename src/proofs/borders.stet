@@ -209,5 +209,6 @@ proof fn enclosing_a_region_encloses_its_group(
 
   claim encloses_its_group(items, shape, cells, outline)
 
+  // The region's cells are just those of the group's items.
   a_region_has_its_members(items, cells, outline.group)
 }
