@@ -16,7 +16,7 @@
 9. At evenness 1, the items are spread over the whole grid, also when it has spare cells.
 10. Shifting a grid and its pins shifts the layout and changes nothing else, so long as hexagons keep their stagger.
 
-Rule 8 has these settled limits. README.md gives its allowances, and the scatters that can still be turned over.
+Rule 8 has these settled limits. MEASUREMENTS.md gives its allowances, and the scatters that can still be turned over.
 - At evenness 0, the targets win beside an outlier that's far off on just one axis, so close pairs may turn.
 - Items that lie exactly on a line or a curve may turn.
 - A far island may turn close pairs on the rest of its grid.
