@@ -7,10 +7,10 @@ import ./src/assignment { assign }
 import ./src/bounds { have_finite_gaps, keep_their_order }
 import ./src/costs as pricing { Costs, savings_come_from_prices }
 import ./src/grids
-import ./src/groups { find_strays, is_stray, stray_count }
+import ./src/groups { Groups, is_stray, stray_count }
 import ./src/moves { can_move, check_move, is_move_problem, move_to }
 import ./src/neighbors as pairing {
-  are_pairs_of, are_the_lost_pairs, distinct_pairs, lost_count, lost_pairs,
+  are_pairs_of, are_the_lost_pairs, are_the_pairs, distinct_pairs, lost_count, lost_pairs,
 }
 import ./src/outlines as tracing { are_one_per_group, encloses_its_group, outline_groups }
 import ./src/placements { are_distinct, displacement, is_placement }
@@ -213,7 +213,7 @@ pub fn arrange(
 
   // The displacement was already the least, so whatever the swaps saved came from the priced terms.
   proof savings_come_from_prices(costs, cells_before_swaps, cells)
-  layout_of(costs, cells, cells_before_swaps, cost_before_swaps)
+  layout_of(costs, neighbors, options, cells, cells_before_swaps, cost_before_swaps)
 }
 
 // The layout could be one for these items on this grid.
@@ -287,7 +287,7 @@ pub fn move_item(
 
   cells = move_to(layout.cells, item, to)
   costs = costs_of(items, grid.shape, layout.targets, neighbors, options)
-  layout_of(costs, cells, layout.cells_before_swaps, layout.cost_before_swaps)
+  layout_of(costs, neighbors, options, cells, layout.cells_before_swaps, layout.cost_before_swaps)
 }
 
 // A caller can edit a layout, or give one that was made for other items or another grid.
@@ -310,6 +310,9 @@ fn costs_of(
   options: Options,
 ) -> Costs {
   proved require are_pairs_of(targets.size, neighbors)
+  claim identical(result.items, items), result.shape == shape, result.targets == targets
+  claim result.pairs == distinct_pairs(neighbors), are_the_pairs(neighbors, result.pairs)
+  claim result.lost_pair_cost == options.lost_pair_cost, result.stray_cost == options.stray_cost
   claim every cells: List<Cell> {
     result.stated(cells)
       == displacement(shape, targets, cells)
@@ -320,21 +323,32 @@ fn costs_of(
   Costs.new(shape, items, targets, pairs, options.lost_pair_cost, options.stray_cost)
 }
 
-// Works out all that a layout reports about its cells.
+// Works out all that a layout reports about its cells. The neighbors and the options are those that
+// the costs were made from, and are only here for the claim.
 fn layout_of(
   costs: Costs,
+  neighbors: [Pair],
+  options: Options,
   take cells: List<Cell>,
   take cells_before_swaps: List<Cell>,
   cost_before_swaps: i128,
 ) -> Layout {
   proved require cells.size == costs.items.size, cells.size == costs.targets.size
   proved require are_distinct(cells)
+  proved require are_the_pairs(neighbors, costs.pairs)
+  proved require costs.lost_pair_cost == options.lost_pair_cost
+  proved require costs.stray_cost == options.stray_cost
+  claim reports_truly(result, costs.items, costs.shape, neighbors, options)
   claim result.cells == cells, result.targets == costs.targets, result.cost == costs.stated(cells)
+  claim result.lost_neighbors.size == lost_count(costs.shape, cells, costs.pairs)
+  claim result.cells_before_swaps == cells_before_swaps
+  claim result.cost_before_swaps == cost_before_swaps
 
+  groups = Groups.of(costs.items, costs.shape, cells)
   Layout {
-    outlines: outline_groups(costs.items, costs.shape, cells),
+    outlines: outline_groups(groups),
     lost_neighbors: lost_pairs(costs.shape, cells, costs.pairs),
-    strays: find_strays(costs.items, costs.shape, cells),
+    strays: groups.strays(costs.items, cells),
     cost: costs.total(cells),
     targets: costs.targets,
     cells,

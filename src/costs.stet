@@ -1,7 +1,7 @@
 // The stated cost of a placement: its displacement, plus a price for each lost pair of neighbors
 // and another for each stray.
 import ./geometry { center_of, squared_gap }
-import ./groups { find_strays, stray_count }
+import ./groups { Groups, stray_count }
 import ./neighbors { Pair, are_pairs_of, is_lost, lost_count }
 import ./placements { Item, are_distinct, displacement }
 import ./shapes { Cell, Point, Shape, squared_distance }
@@ -72,7 +72,12 @@ pub fn Costs.total(self, cells: [Cell]) -> i128 {
   }
 
   lost = @pairs.count(pair => is_lost(@shape, cells, pair))
-  strays = if @stray_cost == 0 { 0 } else { find_strays(@items, @shape, cells).size }
+  strays = if @stray_cost == 0 {
+    0
+  } else {
+    Groups.of(@items, @shape, cells).strays(@items, cells).size
+  }
+
   moved + i128(@lost_pair_cost) * lost + i128(@stray_cost) * strays
 }
 

@@ -3,7 +3,7 @@ part proofs/groups
 
 import ./pieces { Pieces, is_in_main_piece, outside_count }
 import ./placements { Item, a_trade_moves_two_cells, after_trade, are_distinct }
-import ./regions { a_region_has_its_members, members, region_of, regions_of }
+import ./regions { a_region_has_its_members, are_the_groups, members, region_of, regions_of }
 import ./shapes { Cell, Shape }
 
 pub spec fn is_stray(items: [Item], shape: Shape, cells: [Cell], item: Int) -> Bool {
@@ -38,30 +38,30 @@ pub type Groups {
 pub fn Groups.of(items: [Item], shape: Shape, cells: [Cell]) -> Groups {
   proved require cells.size == items.size, are_distinct(cells)
   claim identical(result.items, items), result.shape == shape, result.cells == cells
+  claim are_the_groups(items, result.pieces.keys())
 
+  regions = regions_of(items, cells)
   var pieces = Map<Text, Pieces>()
-  for group, region in regions_of(items, cells) {
+  for group, region in regions {
     proof a_region_has_its_members(items, cells, group)
     pieces[group] = Pieces.of(shape, region)
   }
 
+  prove pieces.keys() == regions.keys()
   Groups { pieces, items: proof_only(items), shape: proof_only(shape), cells: proof_only(cells) }
 }
 
 // Returns the strays' indexes, in rising order.
-pub fn find_strays(items: [Item], shape: Shape, cells: [Cell]) -> List<Int> {
-  proved require cells.size == items.size, are_distinct(cells)
-  claim result == range_list(0, items.size).filter(item => is_stray(items, shape, cells, item))
-  claim result.size == stray_count(items, shape, cells)
+pub fn Groups.strays(self, items: [Item], cells: [Cell]) -> List<Int> {
+  proved require identical(@items, items), @cells == cells
+  claim result == range_list(0, items.size).filter(item => is_stray(items, @shape, cells, item))
+  claim result.size == stray_count(items, @shape, cells)
 
-  groups = Groups.of(items, shape, cells)
   var strays = List<Int>()
   for i, item in items {
-    invariant strays == range_list(0, i).filter(done => is_stray(items, shape, cells, done))
+    invariant strays == range_list(0, i).filter(done => is_stray(items, @shape, cells, done))
 
-    if item.group is some(group) and not groups.pieces[group].is_in_main(cells[i]) {
-      strays.push(i)
-    }
+    if item.group is some(group) and not @pieces[group].is_in_main(cells[i]) { strays.push(i) }
   }
 
   strays

@@ -41,15 +41,17 @@ spec fn first_mention(neighbors: [Pair], pair: Pair) -> Int {
   neighbors.find_where(given => given == pair or given == (pair.1, pair.0)) else neighbors.size
 }
 
-// Returns each pair once, with its lower index first, in the order of their first mentions. Lists
-// of neighbors often give a pair from both sides, and that shouldn't double its cost.
-pub fn distinct_pairs(neighbors: [Pair]) -> List<Pair> {
-  claim result.all_distinct(pair => pair)
-  claim are_in_given_order(neighbors, result)
-  claim every pair: Pair {
-    result.has(pair)
+// Each pair is there once, with its lower index first, in the order of their first mentions.
+pub spec fn are_the_pairs(neighbors: [Pair], pairs: [Pair]) -> Bool {
+  are_in_given_order(neighbors, pairs) and pairs.all_distinct(pair => pair) and every pair: Pair {
+    pairs.has(pair)
       == (pair.0 <= pair.1 and (neighbors.has(pair) or neighbors.has((pair.1, pair.0))))
   }
+}
+
+// Lists of neighbors often give a pair from both sides, and that shouldn't double its cost.
+pub fn distinct_pairs(neighbors: [Pair]) -> List<Pair> {
+  claim are_the_pairs(neighbors, result)
 
   mentions = neighbors.map(pair => (min(pair.0, pair.1), max(pair.0, pair.1)))
   pairs = Set.of(mentions).keys()

@@ -2,8 +2,9 @@
 part proofs/borders, proofs/rings
 
 import ./geometry { cells_never_overlap, covers, crossing, crossings, turns_around, winding_number }
+import ./groups { Groups }
 import ./placements { Item }
-import ./regions { a_region_has_its_members, are_the_groups, region_of, regions_of }
+import ./regions { a_region_has_its_members, are_the_groups, region_of }
 import ./shapes { Cell, Point, Shape, Side, side_crossing, sides_go_around_their_cell }
 
 // Each ring is the corners of a closed line, whose first point isn't repeated at its end. A ring
@@ -35,14 +36,18 @@ pub spec fn encloses_its_group(
 }
 
 // Returns an outline for each group, in the order of their first items.
-pub fn outline_groups(items: [Item], shape: Shape, cells: [Cell]) -> List<Outline> {
-  require cells.size == items.size
+pub fn outline_groups(groups: Groups) -> List<Outline> {
+  proved require are_the_groups(groups.items, groups.pieces.keys())
+
+  spec items = groups.items
+  spec shape = groups.shape
+  spec cells = groups.cells
   claim are_one_per_group(items, result)
   claim every outline in result { encloses_its_group(items, shape, cells, outline) }
 
-  groups = regions_of(items, cells)
-  outlines = groups.map((group, region) => Outline { group, rings: rings_around(shape, region) })
-  prove outlines.map(outline => outline.group) == groups.keys()
+  outlines =
+    groups.pieces.map((group, own) => Outline { group, rings: rings_around(own.shape, own.region) })
+  prove outlines.map(outline => outline.group) == groups.pieces.keys()
   prove every outline in outlines { encloses_its_group(items, shape, cells, outline) } by {
     enclosing_a_region_encloses_its_group(items, shape, cells, outline)
   }
