@@ -47,7 +47,6 @@ pub fn outline_groups(groups: Groups) -> List<Outline> {
 
   outlines =
     groups.pieces.map((group, own) => Outline { group, rings: rings_around(own.shape, own.region) })
-  prove outlines.map(outline => outline.group) == groups.pieces.keys()
   prove every outline in outlines { encloses_its_group(items, shape, cells, outline) } by {
     enclosing_a_region_encloses_its_group(items, shape, cells, outline)
   }

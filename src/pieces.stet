@@ -3,7 +3,7 @@ part proofs/pieces
 
 import ./cuts { Cuts, a_branch_hangs_by_its_cut }
 import ./geometry { are_touching, touching_is_mutual }
-import ./placements { a_trade_moves_two_cells, after_trade, are_distinct }
+import ./placements { after_trade, are_distinct }
 import ./shapes { Cell, Shape, sides_lead_to_touching_cells }
 
 pub spec data Walk { cells: List<Cell> }

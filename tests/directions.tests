@@ -128,8 +128,8 @@ test "with a cluster in each quarter, at most 5% of close pairs are turned and 2
   expect harm.far <= harm.pairs * 2 / 100
 }
 
-// The grid is 10 to 32 cells a side. README.md's table of allowances was measured on seeds 0
-// to 999.
+// The grid is 10 to 32 cells a side. MEASUREMENTS.md's table of allowances was measured on seeds
+// 0 to 999.
 fn harm_to_drawn_sheet(seed: Size, corners: [(Int, Int)]) -> Harm {
   var rng = random.new(seed)
   side = rng.between(10, 32)
